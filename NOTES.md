@@ -1,0 +1,15 @@
+# Notes
+
+## Open questions
+- **How is the chip read?** SPEC.md lists four commands, and none of them returns data. But a driver can't tell that a write needs a zero bit to become one without seeing what's there, and a log that can't be read is of no use. So the bus has a `read` too, which waits for a busy chip as the other commands do.
+- **Does "unless its sector was erased first" let through any write to a sector that was once erased?** We take it that it doesn't. What counts is what the bytes hold now, since anything else would store the wrong data. The driver never erases by itself.
+- **What are the chip's sizes, times and opcodes?** SPEC.md gives none. The caller gives the sizes, and the bus's provider turns each command into bytes on the wire.
+
+## Rules that always hold
+1. The pieces of my write join back into the bytes that I gave, at the address that I gave.
+2. No piece crosses a page boundary.
+3. Every program or erase follows a write-enable that was sent after the previous operation finished.
+4. Nothing but a status read is sent while the chip is busy.
+5. A write that needs a zero bit to become one is refused, and a refused call changes nothing.
+6. No byte outside the range that I named is programmed or erased.
+7. I'm told that a write or an erase worked only once the chip has finished all of it.
