@@ -1,0 +1,30 @@
+// A chip's layout, and the arithmetic that keeps a range inside the chip and a piece inside a page.
+
+// All three sizes are in bytes. None has a default, since a page size that's larger than the chip's
+// would corrupt data.
+pub data Geometry { page_size: Size, sector_size: Size, size: Size }
+  where 0 < page_size <= sector_size <= size, sector_size % page_size == 0, size % sector_size == 0
+
+// Whether the `size` bytes that start at `address` are all on the chip.
+pub fn Geometry.holds(self, address: Int, size: Int) -> Bool {
+  claim result == (address >= 0 and size >= 0 and address + size <= @size)
+
+  address >= 0 and size >= 0 and address <= @size - size
+}
+
+// Returns how many of the `remaining` bytes at `address` come before the next page boundary.
+pub fn Geometry.piece_size(self, address: Size, remaining: Size) -> Size {
+  require remaining > 0
+  claim 0 < result <= remaining
+  claim @is_in_one_page(address, result)
+
+  // A piece is as long as it can be, so no page is programmed twice in one write.
+  claim result == remaining or (address + result) % @page_size == 0
+
+  min(remaining, @page_size - address % @page_size)
+}
+
+// Whether a range's first and last bytes are in the same page.
+pub spec fn Geometry.is_in_one_page(self, address: Int, size: Int) -> Bool {
+  size > 0 and address / @page_size == (address + size - 1) / @page_size
+}
