@@ -1,0 +1,133 @@
+// A fake chip for tests. It shares no arithmetic with the driver, so that it can catch its slips.
+
+// The layout of the chip that a test gets by saying `with flash`.
+pub const fake_geometry = Geometry { page_size: 256, sector_size: 4096, size: 65_536 }
+
+// A command that a real chip would drop, or carry out wrongly, without a word.
+pub type Misuse =
+  | sent_while_busy  // The command is dropped.
+  | no_write_enable  // The command is dropped.
+  | off_the_chip     // The command is dropped.
+  | crossed_page     // The bytes wrap around to the start of the page.
+  | zero_to_one      // The bit stays zero.
+
+// The chip's time passes only on its bus, in a pause or a status read.
+pub shared type FakeChip {
+  pub readonly geometry: Geometry,
+  pub memory: List<u8>,
+  pub program_time: Duration = 700us,
+  pub erase_time: Duration = 45ms,
+
+  // A strict chip fails the test at the first misuse. Any other lists it, and acts as a real one.
+  pub is_strict: Bool = true,
+  pub readonly misuses: List<Misuse> = [],
+
+  // How long the chip will stay busy. Set it to start a test in the middle of an operation.
+  pub busy_for: Duration = 0s,
+  pub readonly is_write_enabled: Bool = false,
+}
+
+with Bus = replaceable(FakeChip.new())
+
+// A status read takes some time, so that a loop which polls with no pause still ends.
+const status_read_time = 10us
+
+// Returns a chip that's idle and wholly erased.
+pub fn FakeChip.new(geometry: Geometry = fake_geometry) -> FakeChip {
+  FakeChip { geometry, memory: List.filled(geometry.size, u8(0xff)) }
+}
+
+pub FakeChip is Bus {
+  fn write_enable(edit self) -> Bus.write_enable {
+    if @accepts_command() { @is_write_enabled = true }
+    :done
+  }
+
+  fn program(edit self, address: Size, bytes: [u8]) -> Bus.program {
+    if @accepts_change(address) {
+      @program_page(address, bytes)
+      @start_work(@program_time)
+    }
+
+    :done
+  }
+
+  fn erase(edit self, address: Size) -> Bus.erase {
+    if @accepts_change(address) {
+      start = address - address % @geometry.sector_size
+      @memory[start..start + @geometry.sector_size].fill(0xff)
+      @start_work(@erase_time)
+    }
+
+    :done
+  }
+
+  fn status(edit self) -> Bus.status {
+    status = Status { is_busy: @is_busy(), is_write_enabled: @is_write_enabled }
+    @pass_time(status_read_time)
+    :ok(status)
+  }
+
+  fn read(edit self, address: Size, size: Size) -> Bus.read {
+    if @accepts_command() and @accepts_range(address, size) {
+      :ok(copy @memory[address..address + size])
+    } else {
+      :ok(List.filled(size, u8(0xff)))  // Nothing drives the data line.
+    }
+  }
+
+  fn pause(edit self, time: Duration) -> Bus.pause {
+    @pass_time(time)
+    :done
+  }
+}
+
+pub fn FakeChip.is_busy(self) -> Bool { @busy_for > 0s }
+
+fn FakeChip.accepts_command(edit self) -> Bool { @demand(not @is_busy(), :sent_while_busy) }
+
+fn FakeChip.accepts_range(edit self, address: Size, size: Size) -> Bool {
+  @demand(address + size <= @geometry.size, :off_the_chip)
+}
+
+fn FakeChip.accepts_change(edit self, address: Size) -> Bool {
+  @accepts_command() and @demand(@is_write_enabled, :no_write_enable) and @accepts_range(address, 1)
+}
+
+// Reports a misuse unless `is_met`, and returns `is_met`.
+fn FakeChip.demand(edit self, is_met: Bool, misuse: Misuse) -> Bool {
+  if not is_met {
+    if @is_strict { panic("the flash chip was misused: {misuse}") }
+    @misuses.push(misuse)
+  }
+
+  is_met
+}
+
+// A real chip collects the bytes in a buffer of one page, whose position wraps around. So if there
+// are more than a page of them, only the last page's worth is programmed.
+fn FakeChip.program_page(edit self, address: Size, bytes: [u8]) {
+  page_size = @geometry.page_size
+  offset = address % page_size
+  _ = @demand(offset + bytes.size <= page_size, :crossed_page)
+
+  var is_stored = true
+  for index in max(0, bytes.size - page_size)..bytes.size {
+    edit cell = @memory[address - offset + (offset + index) % page_size]
+    cell &= bytes[index]
+    if cell != bytes[index] { is_stored = false }
+  }
+
+  _ = @demand(is_stored, :zero_to_one)
+}
+
+fn FakeChip.start_work(edit self, time: Duration) {
+  @busy_for = time
+  @is_write_enabled = @is_busy()
+}
+
+fn FakeChip.pass_time(edit self, time: Duration) {
+  if not @is_busy() { return }
+  @busy_for = max(@busy_for - time, 0s)
+  if not @is_busy() { @is_write_enabled = false }
+}

@@ -1,0 +1,102 @@
+// These tests send commands straight to the fake chip, as a faulty driver might.
+import flash { Bus, FakeChip, Status }
+import sim
+import tasks
+
+with Bus = lenient_chip()
+
+fn lenient_chip() -> FakeChip {
+  var chip = FakeChip.new()
+  chip.is_strict = false
+  chip
+}
+
+fn program_and_wait(address: Size, bytes: [u8]) {
+  _ = Bus.write_enable()
+  _ = Bus.program(address, bytes)
+  _ = Bus.pause(1s)
+}
+
+test "the latch is set by a write-enable, and clears when the program finishes" {
+  expect Bus.status() == :ok(Status { is_busy: false, is_write_enabled: false })
+  _ = Bus.write_enable()
+  _ = Bus.pause(1s)
+  expect Bus.status() == :ok(Status { is_busy: false, is_write_enabled: true })
+  _ = Bus.program(1, [7])
+  _ = Bus.pause(699us)
+  expect Bus.status() == :ok(Status { is_busy: true, is_write_enabled: true })
+  expect Bus.status() == :ok(Status { is_busy: false, is_write_enabled: false })
+  expect Bus.read(0, 3) == :ok([0xff, 7, 0xff])
+  expect Bus.misuses == []
+}
+
+test "one write-enable is good for one operation" {
+  Bus.program_time = each(0s, 700us)
+  program_and_wait(0, [1])
+  _ = Bus.program(1, [2])
+  _ = Bus.erase(0)
+  expect Bus.memory[..2] == [1, 0xff]
+  expect Bus.misuses == [:no_write_enable, :no_write_enable]
+}
+
+test "a busy chip drops everything but a status read" {
+  _ = Bus.write_enable()
+  _ = Bus.program(0, [1])
+  _ = Bus.program(1, [2])
+  _ = Bus.erase(0)
+  _ = Bus.write_enable()
+  expect Bus.read(0, 1) == :ok([0xff])
+  _ = Bus.pause(1s)
+  expect Bus.memory[..2] == [1, 0xff] and not Bus.is_write_enabled
+  expect Bus.misuses == List.filled(4, flash.Misuse.sent_while_busy)
+}
+
+test "a program wraps around to the start of its page" {
+  program_and_wait(510, [1, 2, 3, 4])
+  expect Bus.memory[510..514] == [1, 2, 0xff, 0xff]
+  expect Bus.memory[255..259] == [0xff, 3, 4, 0xff]
+  expect Bus.misuses == [:crossed_page]
+}
+
+test "of more than a page, only the last bytes are programmed" {
+  program_and_wait(0, List.filled(256, u8(0x0f)) + [0xf0])
+  expect Bus.memory[..2] == [0xf0, 0x0f] and Bus.memory[256] == 0xff
+  expect Bus.misuses == [:crossed_page]
+}
+
+test "a program only turns ones to zeros" {
+  program_and_wait(0, [0b1110])
+  program_and_wait(0, [0b1100])
+  expect Bus.misuses == []
+  program_and_wait(0, [0b0101])
+  expect Bus.memory[0] == 0b0100
+  expect Bus.misuses == [:zero_to_one]
+}
+
+test "an erase fills one whole sector with ones, and takes its time" {
+  Bus.memory.fill(0)
+  _ = Bus.write_enable()
+  _ = Bus.erase(5000)
+  _ = Bus.pause(44ms)
+  expect Bus.is_busy()
+  _ = Bus.pause(1ms)
+  expect not Bus.is_busy() and not Bus.is_write_enabled
+  expect Bus.memory.count(byte => byte == 0xff) == 4096
+  expect Bus.memory[4096..8192].all(byte => byte == 0xff)
+}
+
+test "a command for an address that's off the chip is dropped" {
+  program_and_wait(65_536, [0])
+  _ = Bus.erase(65_536)
+  _ = Bus.read(65_535, 2)
+  expect Bus.memory.all(byte => byte == 0xff)
+  expect Bus.misuses == List.filled(3, flash.Misuse.off_the_chip)
+}
+
+test "a chip is strict unless it's told not to be" {
+  sim.allow_panics(1)
+  expect tasks.isolated(() => with Bus = FakeChip.new() { program_and_wait(255, [1]) }) succeeds
+  expect tasks.isolated(() => with Bus = FakeChip.new() {
+    program_and_wait(255, [1, 2])
+  }) fails tasks.StopReport { reason: :panic, .. }
+}
