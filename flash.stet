@@ -27,7 +27,10 @@ pub port Bus {
 }
 
 // Why a call was turned down. The chip holds what it did before.
-pub type Refusal = | off_the_chip
+pub type Refusal =
+  | off_the_chip
+  | not_whole_sectors
+  | needs_erase(Size)  // The first address where a zero bit would have to become one.
 
 // Why a call stopped. Any part of a write or an erase may have been done, and it's safe to repeat.
 pub type Fault =
@@ -36,11 +39,15 @@ pub type Fault =
   | timed_out  // The caller's deadline passed, or the bus's did.
   | canceled
   | still_busy(Duration)
+  | not_enabled  // The latch wasn't set by a write-enable, as happens when there's no chip.
+  | ignored      // The latch was still set after a program or an erase, so the chip hadn't run it.
 
 Refusal is Shown {
   fn text(self) -> Text {
     match self {
       :off_the_chip => "the range isn't on the flash chip"
+      :not_whole_sectors => "an erase has to start and end on sector boundaries"
+      :needs_erase(address) => "the sector of flash address {address} has to be erased first"
     }
   }
 }
@@ -53,6 +60,8 @@ Fault is Shown {
       :timed_out => "the flash bus timed out"
       :canceled => "the flash call was canceled"
       :still_busy(limit) => "the flash chip was still busy after its busy_limit of {limit}"
+      :not_enabled => "the flash chip didn't accept a write-enable"
+      :ignored => "the flash chip ignored a program or an erase, and may be write-protected"
     }
   }
 }
@@ -89,6 +98,76 @@ pub fn Flash.read(edit self, address: Int, size: Int) -> List<u8> fails Fault | 
   bytes
 }
 
+// Stores `bytes` at `address`, a page at a time, and returns once the chip has finished. It never
+// erases, and is refused if any bit would have to go from zero to one.
+pub fn Flash.write(edit self, address: Int, bytes: [u8]) fails Fault | Refusal uses Bus {
+  if not @geometry.holds(address, bytes.size) { fail Refusal.off_the_chip }
+  _ = wait_until_idle(@polling)
+
+  // The whole range is checked before any of it is programmed, so that a refusal changes nothing.
+  check_programmable(@geometry, address, bytes)
+
+  var done = 0
+  while done < bytes.size {
+    size = @geometry.piece_size(address + done, bytes.size - done)
+    enable_writing(@polling)
+    send_program(address + done, bytes[done..done + size])
+    wait_until_finished(@polling)
+    done += size
+  }
+}
+
+// Sets the `size` bytes that start at `address` to 0xff, and returns once the chip has finished.
+// They have to be whole sectors, since rounding the range would erase its neighbors.
+pub fn Flash.erase(edit self, address: Int, size: Int) fails Fault | Refusal uses Bus {
+  if not @geometry.holds(address, size) { fail Refusal.off_the_chip }
+  sector_size = @geometry.sector_size
+  if address % sector_size != 0 or size % sector_size != 0 { fail Refusal.not_whole_sectors }
+  _ = wait_until_idle(@polling)
+
+  var at = address
+  while at < address + size {
+    enable_writing(@polling)
+    send_erase(at)
+    wait_until_finished(@polling)
+    at += sector_size
+  }
+}
+
+fn check_programmable(layout: Geometry, address: Size, bytes: [u8]) {
+  var done = 0
+  while done < bytes.size {
+    size = layout.piece_size(address + done, bytes.size - done)
+    stored = read_piece(address + done, size)
+    if find_conflict(stored, bytes[done..done + size]) is some(index) {
+      fail Refusal.needs_erase(address + done + index)
+    }
+
+    done += size
+  }
+}
+
+// Returns the first position where `wanted` has a one bit that's zero in `stored`.
+fn find_conflict(stored: [u8], wanted: [u8]) -> Size? {
+  require stored.size == wanted.size
+
+  for index, byte in wanted {
+    if (byte & ~stored[index]) != 0 { return index }
+  }
+
+  none
+}
+
+// A chip drops a program or an erase silently if its latch isn't set, so this checks that it is.
+fn enable_writing(polling: Polling) {
+  send_write_enable()
+  if not wait_until_idle(polling).is_write_enabled { fail Fault.not_enabled }
+}
+
+fn wait_until_finished(polling: Polling) {
+  if wait_until_idle(polling).is_write_enabled { fail Fault.ignored }
+}
+
 // Polls until the chip isn't busy, and returns that status. Each call of the driver begins with
 // this, since a restart or a fault may have left an operation running.
 fn wait_until_idle(polling: Polling) -> Status {
@@ -99,6 +178,36 @@ fn wait_until_idle(polling: Polling) -> Status {
     if time_left <= 0s { fail Fault.still_busy(polling.busy_limit) }
     pause(polling.interval)
     time_left -= polling.interval
+  }
+}
+
+fn send_write_enable() {
+  match Bus.write_enable() {
+    :done => {}
+    :failed(reason) => fail Fault.bus_failed(reason)
+    :malformed => fail Fault.bad_reply
+    :timed_out => fail Fault.timed_out
+    :canceled => fail Fault.canceled
+  }
+}
+
+fn send_program(address: Size, bytes: [u8]) {
+  match Bus.program(address, bytes) {
+    :done => {}
+    :failed(reason) => fail Fault.bus_failed(reason)
+    :malformed => fail Fault.bad_reply
+    :timed_out => fail Fault.timed_out
+    :canceled => fail Fault.canceled
+  }
+}
+
+fn send_erase(address: Size) {
+  match Bus.erase(address) {
+    :done => {}
+    :failed(reason) => fail Fault.bus_failed(reason)
+    :malformed => fail Fault.bad_reply
+    :timed_out => fail Fault.timed_out
+    :canceled => fail Fault.canceled
   }
 }
 

@@ -44,3 +44,109 @@ test "a reply of the wrong size is a fault" {
   Bus.read.answer_next(:ok(List.filled(each(0, 1, 3), u8(0))))
   expect chip.read(0, 2) fails Fault.bad_reply
 }
+
+test "an erase clears its sectors and no others, and waits for the last" {
+  var chip = Flash.new(fake_geometry)
+  Bus.memory.fill(0)
+  chip.erase(4096, 8192)
+  expect not Bus.is_busy()
+  expect Bus.memory[4096..12_288].all(byte => byte == 0xff)
+  expect Bus.memory.count(byte => byte == 0xff) == 8192
+}
+
+test "each erase has a write-enable of its own" {
+  var chip = Flash.new(fake_geometry, poll_interval: 10ms)
+  chip.erase(0, 12_288)
+  expect Bus.erase.calls.map(call => call.args.address) == [0, 4096, 8192]
+  expect before Bus.erase { Bus.write_enable.calls.size == Bus.erase.calls.size + 1 }
+  expect before Bus.write_enable { last Bus.status returned :ok(status) and not status.is_busy }
+}
+
+test "an erase of part of a sector, or off the chip, is refused" {
+  var chip = Flash.new(fake_geometry)
+  expect chip.erase(1, 4096) fails Refusal.not_whole_sectors
+  expect chip.erase(0, 4097) fails Refusal.not_whole_sectors
+  expect chip.erase(61_440, 8192) fails Refusal.off_the_chip
+  expect chip.erase(-4096, 4096) fails Refusal.off_the_chip
+  expect chip.erase(4096, -4096) fails Refusal.off_the_chip
+  expect chip.erase(4096, 0) succeeds
+  expect Bus.write_enable never called
+}
+
+// The fake never gets a call that `answer_next` has answered.
+test "a write-enable that the chip missed is noticed" {
+  var chip = Flash.new(fake_geometry)
+  Bus.write_enable.answer_next(:done)
+  expect chip.erase(0, 4096) fails Fault.not_enabled
+  expect Bus.erase never called
+}
+
+test "an erase that the chip ignored is noticed" {
+  var chip = Flash.new(fake_geometry)
+  Bus.erase.answer_next(:done)
+  expect chip.erase(0, 8192) fails Fault.ignored
+  expect Bus.erase.calls.size == 1
+}
+
+fn counting_bytes(size: Size) -> List<u8> { List.filled_by(size, index => u8(index % 251)) }
+
+test "a write is split at each page boundary, even between sectors" {
+  var chip = Flash.new(fake_geometry)
+  bytes = counting_bytes(300)
+  chip.write(4090, bytes)
+  expect not Bus.is_busy()
+  expect Bus.program.calls.map(call => (call.args.address, call.args.bytes.size))
+    == [(4090, 6), (4096, 256), (4352, 38)]
+  expect Bus.program.calls.flat_map(call => call.args.bytes) == bytes
+  expect Bus.memory[4089..4391] == concat([[0xff], bytes, [0xff]])
+}
+
+test "each program has a write-enable of its own, sent once the chip is idle" {
+  var chip = Flash.new(fake_geometry)
+  Bus.busy_for = each(0s, 1ms)
+  chip.write(255, counting_bytes(258))
+  expect Bus.program.calls.size == 3
+  expect before Bus.program { Bus.write_enable.calls.size == Bus.program.calls.size + 1 }
+  expect before Bus.write_enable { last Bus.status returned :ok(status) and not status.is_busy }
+}
+
+test "a write may reach the end of the chip, but not pass it" {
+  var chip = Flash.new(fake_geometry)
+  expect chip.write(65_535, [1, 2]) fails Refusal.off_the_chip
+  expect chip.write(each(-1, Int.min_value(), Int.max_value()), [1]) fails Refusal.off_the_chip
+  expect chip.write(65_536, []) succeeds
+  expect Bus.write_enable never called
+  chip.write(65_534, [1, 2])
+  expect Bus.memory[65_534..] == [1, 2]
+}
+
+test "a zero bit can't become one until its sector is erased" {
+  var chip = Flash.new(fake_geometry)
+  chip.write(10, [0b0110])
+  chip.write(10, [0b0110])
+  chip.write(10, [0b0100])
+  expect chip.write(10, [0b0010]) fails Refusal.needs_erase(10)
+  chip.erase(4096, 4096)
+  expect chip.write(10, [0b0010]) fails Refusal.needs_erase(10)
+  chip.erase(0, 4096)
+  chip.write(10, [0b0010])
+  expect chip.read(10, 1) == [0b0010]
+
+  // One erase doesn't excuse every later write.
+  expect chip.write(10, [0b0100]) fails Refusal.needs_erase(10)
+}
+
+test "a write that's refused for its last page programs none of the others" {
+  var chip = Flash.new(fake_geometry)
+  Bus.memory[598] = 0
+  Bus.memory[599] = 0
+  expect chip.write(0, counting_bytes(600)) fails Refusal.needs_erase(598)
+  expect Bus.write_enable never called and Bus.program never called
+}
+
+test "a program that the chip ignored is noticed" {
+  var chip = Flash.new(fake_geometry)
+  Bus.program.answer_next(:done)
+  expect chip.write(255, [1, 2]) fails Fault.ignored
+  expect Bus.program.calls.size == 1
+}
