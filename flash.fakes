@@ -1,4 +1,8 @@
 // A fake chip for tests. It shares no arithmetic with the driver, so that it can catch its slips.
+//
+// Inside `simulate`, any transfer may fail, either before it reaches the chip or after.
+
+import sim
 
 // The layout of the chip that a test gets by saying `with flash`.
 pub const fake_geometry = Geometry { page_size: 256, sector_size: 4096, size: 65_536 }
@@ -32,6 +36,9 @@ with Bus = replaceable(FakeChip.new())
 // A status read takes some time, so that a loop which polls with no pause still ends.
 const status_read_time = 10us
 
+const lost_command = "the command was lost"
+const lost_reply = "the reply was lost"
+
 // Returns a chip that's idle and wholly erased.
 pub fn FakeChip.new(geometry: Geometry = fake_geometry) -> FakeChip {
   FakeChip { geometry, memory: List.filled(geometry.size, u8(0xff)) }
@@ -39,36 +46,41 @@ pub fn FakeChip.new(geometry: Geometry = fake_geometry) -> FakeChip {
 
 pub FakeChip is Bus {
   fn write_enable(edit self) -> Bus.write_enable {
+    if sim.should_fail("write_enable") { return :failed(lost_command) }
     if @accepts_command() { @is_write_enabled = true }
-    :done
+    if sim.should_fail("write_enable's reply") { :failed(lost_reply) } else { :done }
   }
 
   fn program(edit self, address: Size, bytes: [u8]) -> Bus.program {
+    if sim.should_fail("program") { return :failed(lost_command) }
     if @accepts_change(address) {
       @program_page(address, bytes)
       @start_work(@program_time)
     }
 
-    :done
+    if sim.should_fail("program's reply") { :failed(lost_reply) } else { :done }
   }
 
   fn erase(edit self, address: Size) -> Bus.erase {
+    if sim.should_fail("erase") { return :failed(lost_command) }
     if @accepts_change(address) {
       start = address - address % @geometry.sector_size
       @memory[start..start + @geometry.sector_size].fill(0xff)
       @start_work(@erase_time)
     }
 
-    :done
+    if sim.should_fail("erase's reply") { :failed(lost_reply) } else { :done }
   }
 
   fn status(edit self) -> Bus.status {
+    if sim.should_fail("status") { return :failed(lost_reply) }
     status = Status { is_busy: @is_busy(), is_write_enabled: @is_write_enabled }
     @pass_time(status_read_time)
     :ok(status)
   }
 
   fn read(edit self, address: Size, size: Size) -> Bus.read {
+    if sim.should_fail("read") { return :failed(lost_reply) }
     if @accepts_command() and @accepts_range(address, size) {
       :ok(copy @memory[address..address + size])
     } else {

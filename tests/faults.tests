@@ -1,0 +1,90 @@
+// The bus fails, or tasks share it. The fake chip is strict, so any misuse fails these tests too.
+import flash { Bus, Fault, Flash, fake_geometry }
+import semaphore
+import tasks
+
+with flash
+
+fn new_driver() -> Flash { Flash.new(fake_geometry, poll_interval: 20ms) }
+
+const record = List.filled_by(300, index => u8(index % 251))
+
+fn works(action: fn() fails Fault | flash.Refusal) -> Bool {
+  action() catch Fault(_) { return false }
+  true
+}
+
+// Tries the action under faults, either once or again straight after a fault, and returns whether
+// it worked. A late request would reach the chip after the second try's commands. A serial bus
+// keeps its order, and no driver could tell that from a lost request, so it's left out there.
+fn works_under_faults(action: fn() fails Fault | flash.Refusal) -> Bool {
+  if each(false, true) {
+    simulate(except: [:late_request], () => works(action) or works(action))
+  } else {
+    simulate(() => works(action))
+  }
+}
+
+test "a write that's cut off stores no wrong byte, and can be repeated" {
+  var chip = new_driver()
+  worked = works_under_faults(() => chip.write(250, record))
+  expect if worked { Bus.memory[250..550] == record and not Bus.is_busy() }
+  expect every index, byte in Bus.memory[250..550] { byte == record[index] or byte == 0xff }
+
+  chip.write(250, record)
+  expect Bus.memory[250..550] == record
+  expect Bus.memory.count(byte => byte != 0xff) == record.size
+}
+
+test "an erase that's cut off harms no other sector, and can be repeated" {
+  var chip = new_driver()
+  Bus.memory.fill(0)
+  worked = works_under_faults(() => chip.erase(4096, 8192))
+  expect if worked {
+    Bus.memory[4096..12_288].all(byte => byte == 0xff) and not Bus.is_busy()
+  }
+
+  chip.erase(4096, 8192)
+  expect Bus.memory[4096..12_288].all(byte => byte == 0xff)
+  expect Bus.memory.count(byte => byte == 0xff) == 8192
+}
+
+type Operation = status | read | write_enable | program | erase
+
+fn write_and_erase(edit chip: Flash) {
+  chip.write(0, [1])
+  chip.erase(0, 4096)
+}
+
+test "a failed transfer is reported with the bus's reason" {
+  var chip = new_driver()
+  match each(Operation.all) {
+    :status => Bus.status.answer_next(:failed("unplugged"))
+    :read => Bus.read.answer_next(:failed("unplugged"))
+    :write_enable => Bus.write_enable.answer_next(:failed("unplugged"))
+    :program => Bus.program.answer_next(:failed("unplugged"))
+    :erase => Bus.erase.answer_next(:failed("unplugged"))
+  }
+
+  expect write_and_erase(edit chip) fails Fault.bus_failed("unplugged")
+}
+
+test "a write stops when its pause is cut short" {
+  var chip = new_driver()
+  Bus.pause.answer_next(:canceled)
+  expect chip.write(250, record) fails Fault.canceled
+  Bus.pause.answer_next(:timed_out)
+  expect chip.write(250, record) fails Fault.timed_out
+  expect Bus.program.calls.size == 1
+}
+
+shared port Turns = semaphore.Semaphore
+
+test "tasks that take turns can share a chip" with Turns = semaphore.Semaphore.new(1) {
+  simulate(only: [:slow], () => tasks.each_index(3, task => semaphore.with_permit(Turns, () => {
+    var chip = new_driver()
+    chip.write(task * record.size, record)
+  })))
+
+  expect Bus.memory[..900] == record + record + record
+}
