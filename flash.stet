@@ -86,6 +86,9 @@ pub fn Flash.new(
 
 // Returns the `size` bytes that start at `address`. It asks the bus for a page at most at a time.
 pub fn Flash.read(edit self, address: Int, size: Int) -> List<u8> fails Fault | Refusal uses Bus {
+  claim before Bus.read { was_last_seen_idle() }
+  claim never uses Bus except [Bus.status, Bus.read, Bus.pause]
+
   if not @geometry.holds(address, size) { fail Refusal.off_the_chip }
   _ = wait_until_idle(@polling)
 
@@ -101,6 +104,19 @@ pub fn Flash.read(edit self, address: Int, size: Int) -> List<u8> fails Fault | 
 // Stores `bytes` at `address`, a page at a time, and returns once the chip has finished. It never
 // erases, and is refused if any bit would have to go from zero to one.
 pub fn Flash.write(edit self, address: Int, bytes: [u8]) fails Fault | Refusal uses Bus {
+  // Only the status is read while the chip may be busy.
+  claim before Bus.read { programs_have_finished() }
+  claim before Bus.write_enable { programs_have_finished() }
+  claim before Bus.program { programs_have_finished() }
+  claim if succeeds { programs_have_finished() }
+  claim never uses Bus.erase
+
+  // Each program has a write-enable of its own.
+  claim before Bus.program { Bus.write_enable returned :done and was_last_seen_enabled() }
+  claim before Bus.program {
+    after Bus.program returned _ { Bus.write_enable returned :done }
+  }
+
   if not @geometry.holds(address, bytes.size) { fail Refusal.off_the_chip }
   _ = wait_until_idle(@polling)
 
@@ -120,6 +136,18 @@ pub fn Flash.write(edit self, address: Int, bytes: [u8]) fails Fault | Refusal u
 // Sets the `size` bytes that start at `address` to 0xff, and returns once the chip has finished.
 // They have to be whole sectors, since rounding the range would erase its neighbors.
 pub fn Flash.erase(edit self, address: Int, size: Int) fails Fault | Refusal uses Bus {
+  // Only the status is read while the chip may be busy.
+  claim before Bus.write_enable { erases_have_finished() }
+  claim before Bus.erase { erases_have_finished() }
+  claim if succeeds { erases_have_finished() }
+  claim never uses Bus except [Bus.write_enable, Bus.erase, Bus.status, Bus.pause]
+
+  // Each erase has a write-enable of its own.
+  claim before Bus.erase { Bus.write_enable returned :done and was_last_seen_enabled() }
+  claim before Bus.erase {
+    after Bus.erase returned _ { Bus.write_enable returned :done }
+  }
+
   if not @geometry.holds(address, size) { fail Refusal.off_the_chip }
   sector_size = @geometry.sector_size
   if address % sector_size != 0 or size % sector_size != 0 { fail Refusal.not_whole_sectors }
@@ -238,4 +266,21 @@ fn pause(time: Duration) {
     :timed_out => fail Fault.timed_out
     :canceled => fail Fault.canceled
   }
+}
+
+// The claims above are written in terms of these definitions.
+
+spec fn was_last_seen_idle() -> Bool { last Bus.status returned :ok(status) and not status.is_busy }
+
+spec fn was_last_seen_enabled() -> Bool {
+  last Bus.status returned :ok(status) and status.is_write_enabled
+}
+
+// The status has been read since each program, and the chip was then idle.
+spec fn programs_have_finished() -> Bool {
+  was_last_seen_idle() and after Bus.program returned _ { Bus.status called }
+}
+
+spec fn erases_have_finished() -> Bool {
+  was_last_seen_idle() and after Bus.erase returned _ { Bus.status called }
 }
