@@ -117,6 +117,45 @@ pub fn Flash.write(edit self, address: Int, bytes: [u8]) fails Fault | Refusal u
     after Bus.program returned _ { Bus.write_enable returned :done }
   }
 
+  // Each piece is in one page, starts where the one before ended, and has the bytes for that place.
+  claim before Bus.program(at, piece) { (old @geometry).is_in_one_page(at, piece.size) }
+  claim before Bus.program(at, piece) {
+    at == address + programmed_size()
+      and at + piece.size <= address + bytes.size
+      and piece == bytes[at - address..at - address + piece.size]
+  }
+
+  claim if succeeds { Bus.program.calls.flat_map(call => call.args.bytes) == bytes }
+  claim if succeeds {
+    every Bus.program returned reply { reply is :done }
+  }
+
+  // Nothing is programmed until all of the range has been read, and none of it needs an erase.
+  claim before Bus.program { bytes_read() == bytes.size }
+  claim before Bus.read(at, _) { at == address + bytes_read() }
+  claim before Bus.program {
+    every Bus.read(at, size) returned reply {
+      reply is :ok(stored)
+        and stored.size == size
+        and address <= at
+        and at + size <= address + bytes.size
+        and can_become(stored, bytes[at - address..at - address + size])
+    }
+  }
+
+  // A write is refused only for a reason, and then it has changed nothing.
+  claim (fails Refusal.off_the_chip) == not (old @geometry).holds(address, bytes.size)
+  claim if fails Refusal.needs_erase(conflict) {
+    any Bus.read(at, _) returned :ok(stored) {
+      at <= conflict < at + stored.size
+        and address <= conflict < address + bytes.size
+        and (stored[conflict - at] & bytes[conflict - address]) != bytes[conflict - address]
+    }
+  }
+
+  claim never fails Refusal.not_whole_sectors
+  claim if fails Refusal(_) { Bus.write_enable never called and Bus.program never called }
+
   if not @geometry.holds(address, bytes.size) { fail Refusal.off_the_chip }
   _ = wait_until_idle(@polling)
 
@@ -148,6 +187,25 @@ pub fn Flash.erase(edit self, address: Int, size: Int) fails Fault | Refusal use
     after Bus.erase returned _ { Bus.write_enable returned :done }
   }
 
+  // The sectors of the range are erased in order, and no others are.
+  claim before Bus.erase(at) {
+    at == address + Bus.erase.calls.size * old @geometry.sector_size
+      and at % old @geometry.sector_size == 0
+      and at + old @geometry.sector_size <= address + size
+  }
+
+  claim if succeeds { Bus.erase.calls.size * @geometry.sector_size == size }
+  claim if succeeds {
+    every Bus.erase returned reply { reply is :done }
+  }
+
+  // An erase is refused only for a reason, and then it has changed nothing.
+  claim (fails Refusal(_))
+    == not (@geometry.holds(address, size)
+      and address % @geometry.sector_size == 0
+      and size % @geometry.sector_size == 0)
+  claim if fails Refusal(_) { Bus.write_enable never called and Bus.erase never called }
+
   if not @geometry.holds(address, size) { fail Refusal.off_the_chip }
   sector_size = @geometry.sector_size
   if address % sector_size != 0 or size % sector_size != 0 { fail Refusal.not_whole_sectors }
@@ -155,6 +213,9 @@ pub fn Flash.erase(edit self, address: Int, size: Int) fails Fault | Refusal use
 
   var at = address
   while at < address + size {
+    invariant at <= address + size and at % sector_size == 0
+    invariant at == address + Bus.erase.calls.size * sector_size
+
     enable_writing(@polling)
     send_erase(at)
     wait_until_finished(@polling)
@@ -178,6 +239,8 @@ fn check_programmable(layout: Geometry, address: Size, bytes: [u8]) {
 // Returns the first position where `wanted` has a one bit that's zero in `stored`.
 fn find_conflict(stored: [u8], wanted: [u8]) -> Size? {
   require stored.size == wanted.size
+  claim (result is none) == can_become(stored, wanted)
+  claim if result is some(at) { at < wanted.size and (stored[at] & wanted[at]) != wanted[at] }
 
   for index, byte in wanted {
     if (byte & ~stored[index]) != 0 { return index }
@@ -283,4 +346,15 @@ spec fn programs_have_finished() -> Bool {
 
 spec fn erases_have_finished() -> Bool {
   was_last_seen_idle() and after Bus.erase returned _ { Bus.status called }
+}
+
+spec fn programmed_size() -> Int { Bus.program.calls.sum(call => call.args.bytes.size) }
+
+spec fn bytes_read() -> Int { Bus.read.calls.sum(call => call.args.size) }
+
+// Programming leaves the AND of the old byte and the new, so this says that it would leave
+// `wanted`.
+spec fn can_become(stored: [u8], wanted: [u8]) -> Bool {
+  stored.size == wanted.size
+    and every at in 0..wanted.size { (stored[at] & wanted[at]) == wanted[at] }
 }
