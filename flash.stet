@@ -2,6 +2,8 @@
 
 pub module
 
+must not panic
+
 import ./geometry
 
 pub type Geometry = geometry.Geometry
@@ -224,6 +226,8 @@ pub fn Flash.erase(edit self, address: Int, size: Int) fails Fault | Refusal use
 }
 
 fn check_programmable(layout: Geometry, address: Size, bytes: [u8]) {
+  require layout.holds(address, bytes.size)
+
   var done = 0
   while done < bytes.size {
     size = layout.piece_size(address + done, bytes.size - done)
