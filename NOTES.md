@@ -13,3 +13,13 @@
 5. A write that needs a zero bit to become one is refused, and a refused call changes nothing.
 6. No byte outside the range that I named is programmed or erased.
 7. I'm told that a write or an erase worked only once the chip has finished all of it.
+
+## Other rules
+- A write may go over stored bytes without an erase if it only turns ones to zeros, or changes nothing.
+- `needs_erase` holds the first address that's in the way. Later sectors of the range may need erasing too.
+- An erase of part of a sector is refused, and never rounded up.
+- An empty range is accepted anywhere from address 0 to the chip's size, though an erase's still has to be on a sector boundary. It only waits for the chip to be idle.
+- A call stops at its first fault, and the driver retries nothing.
+- If the latch isn't set after a write-enable, the call fails with `not_enabled`. If it's still set after a program or an erase, the call fails with `ignored`.
+- A fault can leave the latch set, since the chip has no command that clears it.
+- No transfer is longer than a page, reads included.
