@@ -6,6 +6,8 @@ import tasks
 // The pages are tiny, so that a short line has to be split.
 const layout = Geometry { page_size: 16, sector_size: 64, size: 256 }
 
+const no_such_address = "no such address"
+
 // On real hardware, each method would be one transfer on the wire. This chip is never busy.
 type PrintingBus { memory: List<u8>, is_write_enabled: Bool = false }
 
@@ -17,6 +19,7 @@ PrintingBus is Bus {
   }
 
   fn program(edit self, address: Size, bytes: [u8]) -> Bus.program {
+    if address + bytes.size > @memory.size { return :failed(no_such_address) }
     Console.print("  program {bytes.size} bytes at {address}")
     for index, byte in bytes { @memory[address + index] &= byte }
     @is_write_enabled = false
@@ -24,6 +27,7 @@ PrintingBus is Bus {
   }
 
   fn erase(edit self, address: Size) -> Bus.erase {
+    if address + layout.sector_size > @memory.size { return :failed(no_such_address) }
     Console.print("  erase the sector at {address}")
     @memory[address..address + layout.sector_size].fill(0xff)
     @is_write_enabled = false
@@ -35,6 +39,7 @@ PrintingBus is Bus {
   }
 
   fn read(self, address: Size, size: Size) -> Bus.read {
+    if address + size > @memory.size { return :failed(no_such_address) }
     :ok(copy @memory[address..address + size])
   }
 
