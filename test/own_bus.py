@@ -1,0 +1,185 @@
+#!/usr/bin/env python3
+"""Follows README.md in a new project that adds the package, and runs programs with their own bus.
+
+A provider in a .tests or .fakes file is let off the limits that a port sets, so only an ordinary
+program shows whether a user's bus builds. This runs in the package's folder.
+"""
+
+import re
+import shutil
+import socket
+import subprocess
+import tempfile
+import unittest
+from concurrent.futures import ThreadPoolExecutor
+from pathlib import Path
+
+package = Path.cwd()
+scratch = tempfile.TemporaryDirectory()
+project = Path(scratch.name) / "user"
+
+
+def run(*command, folder=project):
+    done = subprocess.run(command, cwd=folder, capture_output=True, text=True, timeout=300)
+    assert done.returncode == 0, f"{command} failed:\n{done.stdout}{done.stderr}"
+    return done.stdout.splitlines()
+
+
+def setUpModule():
+    unittest.addModuleCleanup(scratch.cleanup)
+    run("stet", "new", "user", "tool", "empty", folder=scratch.name)
+    run("stet", "add", package, "acme/flash")
+
+    # Each of the README's examples begins with its file's name.
+    for example in re.findall(r"```stet\n(.*?)```", (package / "README.md").read_text(), re.S):
+        (project / re.match(r"// (\S+)\n", example)[1]).write_text(example)
+
+    run("stet", "needs", "--fix")
+
+
+def build(name):
+    """Builds a program from tests/user beside the README's files, and returns its path."""
+    shutil.copy(package / f"tests/user/{name}.stet", project / "src")
+    run("stet", "build", f"src/{name}.stet", "--dev", "-o", f"tmp/{name}")
+    return project / "tmp" / name
+
+
+class Chip:
+    """A chip behind the README's programmer, which only answers when it's sent a command.
+
+    It's busy for one status read after each program or erase.
+    """
+
+    def __init__(self):
+        self.memory = bytearray(b"\xff" * 65_536)
+        self.commands = []
+        self.is_busy = self.is_write_enabled = False
+
+    def run(self, *command):
+        """Runs a program that connects to this chip, and returns the lines that it prints."""
+        self.commands = []
+        with socket.create_server(("127.0.0.1", 0)) as listener, ThreadPoolExecutor() as pool:
+            listener.settimeout(120)
+            served = pool.submit(self.serve, listener)
+            lines = run(*command, "--programmer", f"127.0.0.1:{listener.getsockname()[1]}")
+            served.result()
+            return lines
+
+    def serve(self, listener):
+        connection, _ = listener.accept()
+        with connection, connection.makefile("rb") as stream:
+            while opcode := stream.read(1):
+                self.reply(connection, self.answer(opcode[0], stream))
+
+    def reply(self, connection, answer):
+        connection.sendall(answer)
+
+    def answer(self, opcode, stream):
+        def field():
+            return int.from_bytes(stream.read(4), "big")
+
+        if opcode == 0x05:
+            self.commands.append("status")
+            status = self.is_busy | self.is_write_enabled << 1
+            if self.is_busy:
+                self.is_busy = self.is_write_enabled = False
+            return bytes([status])
+
+        if opcode == 0x03:
+            address, size = field(), field()
+            self.commands.append(("read", address, size))
+            return self.memory[address:address + size]
+
+        if opcode == 0x06:
+            self.commands.append("write_enable")
+            self.is_write_enabled = True
+        elif opcode == 0x02:
+            address, data = field(), stream.read(field())
+            self.commands.append(("program", address, data))
+            for at, byte in enumerate(data, address):
+                self.memory[at] &= byte
+            self.is_busy = True
+        else:
+            assert opcode == 0x20, f"unknown opcode {opcode}"
+            address = field()
+            self.commands.append(("erase", address))
+            self.memory[address:address + 4096] = b"\xff" * 4096
+            self.is_busy = True
+
+        return b"\0"
+
+
+class UnpluggedChip(Chip):
+    """Ends its side of the connection in place of its first reply."""
+
+    def reply(self, connection, answer):
+        if len(self.commands) == 1:
+            connection.shutdown(socket.SHUT_WR)
+
+
+class LateChip(Chip):
+    """Sends each reply only once the next command has come."""
+
+    held = b""
+
+    def reply(self, connection, answer):
+        connection.sendall(self.held)
+        self.held = answer
+
+
+def enabled(command):
+    return ["write_enable", "status", command, "status", "status"]
+
+
+class ReadmeBus(unittest.TestCase):
+    @classmethod
+    def setUpClass(cls):
+        cls.over_tcp = build("over_tcp")
+
+    def test_the_examples_pass_with_no_grants_for_the_package(self):
+        run("stet", "test")
+        entry = re.search(r"package acme/flash .*(\n +.*)*", (project / "package.stet").read_text())
+        self.assertNotRegex(entry[0], "may |trusted")
+
+    def test_a_write_is_stored_and_read_back(self):
+        chip = Chip()
+        self.assertEqual(chip.run("stet", "run", "--"), ["hello, flash"])
+        reads = ["status", ("read", 250, 6), ("read", 256, 6)]
+        self.assertEqual(chip.commands, [
+            *reads,
+            *enabled(("program", 250, b"hello,")),
+            *enabled(("program", 256, b" flash")),
+            *reads,
+        ])
+
+    def test_a_write_over_it_is_refused_and_an_erase_clears_it(self):
+        chip = Chip()
+        chip.run("stet", "run", "--")
+        self.assertEqual(chip.run(self.over_tcp), [
+            "status", "read", "=> the sector of flash address 256 has to be erased first",
+            "status", *enabled("erase"), "=> done",
+        ])
+        self.assertEqual(chip.commands, [
+            "status", ("read", 256, 1),
+            "status", *enabled(("erase", 0)),
+        ])
+
+    def test_a_lost_connection_is_a_bus_fault_and_nothing_more_is_sent(self):
+        chip = UnpluggedChip()
+        self.assertEqual(chip.run(self.over_tcp), [
+            "status", "=> the flash bus failed: connection lost",
+            "status", "=> the flash bus failed: connection lost",
+        ])
+        self.assertEqual(chip.commands, ["status"])
+
+    def test_a_late_reply_is_not_taken_for_the_next_one(self):
+        chip = LateChip()
+        self.assertEqual(chip.run(self.over_tcp), [
+            "status", "=> the flash bus failed: no reply",
+            "status", "=> the flash bus failed: connection lost",
+        ])
+        self.assertEqual(chip.commands, ["status"])
+
+
+if __name__ == "__main__":
+    unittest.main()
