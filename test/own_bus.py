@@ -181,5 +181,13 @@ class ReadmeBus(unittest.TestCase):
         self.assertEqual(chip.commands, ["status"])
 
 
+class SimulatedBus(unittest.TestCase):
+    def test_a_bus_keeps_count_in_its_own_state(self):
+        self.assertEqual(run(build("simulated")), [
+            "status reads: 1, data reads: [6, 256, 38]",
+            "erases: [4096, 8192], pauses: 4",
+        ])
+
+
 if __name__ == "__main__":
     unittest.main()
