@@ -13,6 +13,8 @@
 5. A write that needs a zero bit to become one is refused, and a refused call changes nothing.
 6. No byte outside the range that I named is programmed or erased.
 7. I'm told that a write or an erase worked only once the chip has finished all of it.
+8. I can connect the driver to a chip that only answers when it's sent something. My bus may send, receive, wait and update its own state in every operation.
+9. The package needs no grants of its own. Only my bus touches the connection.
 
 ## Other rules
 - A write may go over stored bytes without an erase if it only turns ones to zeros, or changes nothing.

@@ -14,14 +14,17 @@ pub data Status { is_busy: Bool, is_write_enabled: Bool }
 // The way to one chip. A provider sends each command as it's given, and returns without waiting for
 // the chip to finish it. It sets its own time limit on a transfer, and returns `:failed` with the
 // reason if one goes wrong. Commands have to reach the chip in order, even after a failure.
+//
+// No operation is `readonly`. A chip only answers when it's sent a command, and that word would
+// stop a provider from sending one, or from changing its own state.
 pub port Bus {
   write_enable() within forever -> done | failed(Text)
   program(address: Size, bytes: [u8]) keeps within forever -> done | failed(Text)
 
   // Erases the sector that holds the address.
   erase(address: Size) keeps within forever -> done | failed(Text)
-  status() readonly within forever -> ok(Status) | failed(Text)
-  read(address: Size, size: Size) readonly within forever -> ok(List<u8>) | failed(Text)
+  status() within forever -> ok(Status) | failed(Text)
+  read(address: Size, size: Size) within forever -> ok(List<u8>) | failed(Text)
 
   // Waits for at least this long between two status reads, and sends nothing. It's here so that the
   // package needs no grant for a clock.
