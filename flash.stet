@@ -94,6 +94,24 @@ pub fn Flash.read(edit self, address: Int, size: Int) -> List<u8> fails Fault | 
   claim before Bus.read { was_last_seen_idle() }
   claim never uses Bus except [Bus.status, Bus.read, Bus.pause]
 
+  // The range is read in order, a page at most at a time, and the result is what the chip answered.
+  claim before Bus.read(at, count) { is_next_read(old @geometry, address, size, at, count) }
+  claim if succeeds { result.size == size and bytes_read() == size }
+  claim if succeeds {
+    every Bus.read(at, count) returned reply {
+      reply is :ok(stored)
+        and address <= at
+        and at + count <= address + result.size
+        and stored == result[at - address..at - address + count]
+    }
+  }
+
+  // A read is refused only if it's off the chip, and then nothing has been sent.
+  claim (fails Refusal(_)) == not (old @geometry).holds(address, size)
+  claim if fails Refusal(refusal) {
+    refusal is :off_the_chip and Bus.status never called and Bus.read never called
+  }
+
   if not @geometry.holds(address, size) { fail Refusal.off_the_chip }
   _ = wait_until_idle(@polling)
 
@@ -137,7 +155,7 @@ pub fn Flash.write(edit self, address: Int, bytes: [u8]) fails Fault | Refusal u
 
   // Nothing is programmed until all of the range has been read, and none of it needs an erase.
   claim before Bus.program { bytes_read() == bytes.size }
-  claim before Bus.read(at, _) { at == address + bytes_read() }
+  claim before Bus.read(at, count) { is_next_read(old @geometry, address, bytes.size, at, count) }
   claim before Bus.program {
     every Bus.read(at, size) returned reply {
       reply is :ok(stored)
@@ -358,6 +376,15 @@ spec fn erases_have_finished() -> Bool {
 spec fn programmed_size() -> Int { Bus.program.calls.sum(call => call.args.bytes.size) }
 
 spec fn bytes_read() -> Int { Bus.read.calls.sum(call => call.args.size) }
+
+// Reading `count` bytes at `at` carries on where the last read ended, and stays within one page,
+// the chip, and the `size` bytes that start at `address`.
+spec fn is_next_read(layout: Geometry, address: Int, size: Int, at: Int, count: Int) -> Bool {
+  at == address + bytes_read()
+    and at + count <= min(address + size, layout.size)
+    and count <= layout.page_size
+    and layout.is_in_one_page(at, count)
+}
 
 // Programming leaves the AND of the old byte and the new, so this says that it would leave
 // `wanted`.

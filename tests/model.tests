@@ -5,7 +5,13 @@ import flash { Bus, FakeChip, Flash, Geometry, Refusal }
 type Count = Int where 1 <= it <= 4
 type Number = Int where -1 <= it <= 24
 type ShortBytes = List<u8> where it.size <= 12
-type Step = write(Number, ShortBytes) | erase(Number, Number) | erase_sector(Count) | stay_busy
+
+type Step =
+  | read(Number, Number)
+  | write(Number, ShortBytes)
+  | erase(Number, Number)
+  | erase_sector(Count)
+  | stay_busy
 
 type Model { sector_size: Int, cells: List<u8> }
 
@@ -28,6 +34,14 @@ fn Model.erase(edit self, address: Int, size: Int) -> Refusal? {
   if [address, address + size].any(edge => edge % @sector_size != 0) { return :not_whole_sectors }
   for at in address..address + size { @cells[at] = 0xff }
   none
+}
+
+fn read_both(edit chip: Flash, model: Model, address: Int, size: Int) {
+  if address < 0 or size < 0 or address + size > model.cells.size {
+    expect chip.read(address, size) fails Refusal.off_the_chip
+  } else {
+    expect chip.read(address, size) == model.cells[address..address + size]
+  }
 }
 
 fn write_both(edit chip: Flash, edit model: Model, address: Int, bytes: [u8]) {
@@ -57,6 +71,7 @@ test "the chip holds what a plain list would" (
   with Bus = FakeChip.new(geometry) {
     for step in steps {
       match step {
+        :read(address, size) => read_both(edit chip, model, address, size)
         :write(address, bytes) => write_both(edit chip, edit model, address, bytes)
         :erase(address, size) => erase_both(edit chip, edit model, address, size)
         :erase_sector(n) => erase_both(edit chip, edit model, (n - 1) * sector_size, sector_size)
