@@ -134,8 +134,12 @@ pub fn Flash.write(edit self, address: Int, bytes: [u8]) fails Fault | Refusal u
   claim if succeeds { programs_have_finished() }
   claim never uses Bus.erase
 
+  // A chip that ignored a program is idle too, so the latch has to be seen to clear after each.
+  claim before Bus.write_enable { Bus.program never called or was_last_seen_disabled() }
+  claim if succeeds { Bus.program never called or was_last_seen_disabled() }
+
   // Each program has a write-enable of its own.
-  claim before Bus.program { Bus.write_enable returned :done and was_last_seen_enabled() }
+  claim before Bus.program { Bus.write_enable returned :done and was_seen_to_enable() }
   claim before Bus.program {
     after Bus.program returned _ { Bus.write_enable returned :done }
   }
@@ -204,8 +208,12 @@ pub fn Flash.erase(edit self, address: Int, size: Int) fails Fault | Refusal use
   claim if succeeds { erases_have_finished() }
   claim never uses Bus except [Bus.write_enable, Bus.erase, Bus.status, Bus.pause]
 
+  // A chip that ignored an erase is idle too, so the latch has to be seen to clear after each.
+  claim before Bus.write_enable { Bus.erase never called or was_last_seen_disabled() }
+  claim if succeeds { Bus.erase never called or was_last_seen_disabled() }
+
   // Each erase has a write-enable of its own.
-  claim before Bus.erase { Bus.write_enable returned :done and was_last_seen_enabled() }
+  claim before Bus.erase { Bus.write_enable returned :done and was_seen_to_enable() }
   claim before Bus.erase {
     after Bus.erase returned _ { Bus.write_enable returned :done }
   }
@@ -362,6 +370,15 @@ spec fn was_last_seen_idle() -> Bool { last Bus.status returned :ok(status) and 
 
 spec fn was_last_seen_enabled() -> Bool {
   last Bus.status returned :ok(status) and status.is_write_enabled
+}
+
+spec fn was_last_seen_disabled() -> Bool {
+  last Bus.status returned :ok(status) and not status.is_write_enabled
+}
+
+// The status has been read since each write-enable, and the latch was then set.
+spec fn was_seen_to_enable() -> Bool {
+  was_last_seen_enabled() and after Bus.write_enable returned _ { Bus.status called }
 }
 
 // The status has been read since each program, and the chip was then idle.
