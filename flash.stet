@@ -180,6 +180,20 @@ pub fn Flash.write(edit self, address: Int, bytes: [u8]) fails Fault | Refusal u
     }
   }
 
+  // No address before the one that's named is in the way. The reads leave no gaps, as claimed
+  // above.
+  claim if fails Refusal.needs_erase(conflict) {
+    every Bus.read(at, size) returned reply {
+      reply is :ok(stored)
+        and stored.size == size
+        and address <= at
+        and at + size <= address + bytes.size
+        and every index in 0..min(size, conflict - at) {
+          (stored[index] & bytes[at - address + index]) == bytes[at - address + index]
+        }
+    }
+  }
+
   claim never fails Refusal.not_whole_sectors
   claim if fails Refusal(_) { Bus.write_enable never called and Bus.program never called }
 
@@ -235,6 +249,8 @@ pub fn Flash.erase(edit self, address: Int, size: Int) fails Fault | Refusal use
     == not (@geometry.holds(address, size)
       and address % @geometry.sector_size == 0
       and size % @geometry.sector_size == 0)
+  claim (fails Refusal.off_the_chip) == not (old @geometry).holds(address, size)
+  claim never fails Refusal.needs_erase(_)
   claim if fails Refusal(_) { Bus.write_enable never called and Bus.erase never called }
 
   if not @geometry.holds(address, size) { fail Refusal.off_the_chip }
@@ -274,6 +290,7 @@ fn find_conflict(stored: [u8], wanted: [u8]) -> Size? {
   require stored.size == wanted.size
   claim (result is none) == can_become(stored, wanted)
   claim if result is some(at) { at < wanted.size and (stored[at] & wanted[at]) != wanted[at] }
+  claim if result is some(at) { at < wanted.size and can_become(stored[..at], wanted[..at]) }
 
   for index, byte in wanted {
     if (byte & ~stored[index]) != 0 { return index }
