@@ -112,6 +112,14 @@ pub fn Flash.read(edit self, address: Int, size: Int) -> List<u8> fails Fault | 
     refusal is :off_the_chip and Bus.status never called and Bus.read never called
   }
 
+  // The call stops at its first fault.
+  claim before Bus.status { bus_has_worked() }
+  claim before Bus.pause { bus_has_worked() }
+  claim before Bus.read { bus_has_worked() }
+  claim before Bus.status { Bus.status.calls.size + 1 == status_reads_due() }
+  claim before Bus.pause { was_last_seen_busy() }
+  claim bus_has_worked() or fails Fault(_)
+
   if not @geometry.holds(address, size) { fail Refusal.off_the_chip }
   _ = wait_until_idle(@polling)
 
@@ -143,6 +151,10 @@ pub fn Flash.write(edit self, address: Int, bytes: [u8]) fails Fault | Refusal u
   claim before Bus.program {
     after Bus.program returned _ { Bus.write_enable returned :done }
   }
+
+  // There's no other write-enable, so one that the chip missed isn't sent again.
+  claim before Bus.write_enable { Bus.write_enable.calls.size == Bus.program.calls.size }
+  claim if succeeds { Bus.write_enable.calls.size == Bus.program.calls.size }
 
   // Each piece is in one page, starts where the one before ended, and has the bytes for that place.
   claim before Bus.program(at, piece) { (old @geometry).is_in_one_page(at, piece.size) }
@@ -197,6 +209,17 @@ pub fn Flash.write(edit self, address: Int, bytes: [u8]) fails Fault | Refusal u
   claim never fails Refusal.not_whole_sectors
   claim if fails Refusal(_) { Bus.write_enable never called and Bus.program never called }
 
+  // The call stops at its first fault.
+  claim before Bus.status { bus_has_worked() }
+  claim before Bus.pause { bus_has_worked() }
+  claim before Bus.read { bus_has_worked() }
+  claim before Bus.write_enable { bus_has_worked() }
+  claim before Bus.program { bus_has_worked() }
+  claim before Bus.read { Bus.write_enable never called }
+  claim before Bus.status { Bus.status.calls.size + 1 == status_reads_due() }
+  claim before Bus.pause { was_last_seen_busy() }
+  claim bus_has_worked() or fails Fault(_)
+
   if not @geometry.holds(address, bytes.size) { fail Refusal.off_the_chip }
   _ = wait_until_idle(@polling)
 
@@ -205,6 +228,8 @@ pub fn Flash.write(edit self, address: Int, bytes: [u8]) fails Fault | Refusal u
 
   var done = 0
   while done < bytes.size {
+    invariant Bus.status.calls.size == status_reads_due()
+
     size = @geometry.piece_size(address + done, bytes.size - done)
     enable_writing(@polling)
     send_program(address + done, bytes[done..done + size])
@@ -232,6 +257,10 @@ pub fn Flash.erase(edit self, address: Int, size: Int) fails Fault | Refusal use
     after Bus.erase returned _ { Bus.write_enable returned :done }
   }
 
+  // There's no other write-enable, so one that the chip missed isn't sent again.
+  claim before Bus.write_enable { Bus.write_enable.calls.size == Bus.erase.calls.size }
+  claim if succeeds { Bus.write_enable.calls.size == Bus.erase.calls.size }
+
   // The sectors of the range are erased in order, and no others are.
   claim before Bus.erase(at) {
     at == address + Bus.erase.calls.size * old @geometry.sector_size
@@ -252,6 +281,15 @@ pub fn Flash.erase(edit self, address: Int, size: Int) fails Fault | Refusal use
   claim (fails Refusal.off_the_chip) == not (old @geometry).holds(address, size)
   claim never fails Refusal.needs_erase(_)
   claim if fails Refusal(_) { Bus.write_enable never called and Bus.erase never called }
+
+  // The call stops at its first fault.
+  claim before Bus.status { bus_has_worked() }
+  claim before Bus.pause { bus_has_worked() }
+  claim before Bus.write_enable { bus_has_worked() }
+  claim before Bus.erase { bus_has_worked() }
+  claim before Bus.status { Bus.status.calls.size + 1 == status_reads_due() }
+  claim before Bus.pause { was_last_seen_busy() }
+  claim bus_has_worked() or fails Fault(_)
 
   if not @geometry.holds(address, size) { fail Refusal.off_the_chip }
   sector_size = @geometry.sector_size
@@ -385,6 +423,8 @@ fn pause(time: Duration) {
 
 spec fn was_last_seen_idle() -> Bool { last Bus.status returned :ok(status) and not status.is_busy }
 
+spec fn was_last_seen_busy() -> Bool { last Bus.status returned :ok(status) and status.is_busy }
+
 spec fn was_last_seen_enabled() -> Bool {
   last Bus.status returned :ok(status) and status.is_write_enabled
 }
@@ -425,4 +465,22 @@ spec fn is_next_read(layout: Geometry, address: Int, size: Int, at: Int, count: 
 spec fn can_become(stored: [u8], wanted: [u8]) -> Bool {
   stored.size == wanted.size
     and every at in 0..wanted.size { (stored[at] & wanted[at]) == wanted[at] }
+}
+
+// Every transfer and pause so far has ended well.
+spec fn bus_has_worked() -> Bool {
+  (every Bus.write_enable returned reply { reply is :done })
+    and (every Bus.program returned reply { reply is :done })
+    and (every Bus.erase returned reply { reply is :done })
+    and (every Bus.status returned reply { reply is :ok(_) })
+    and (every Bus.read(_, size) returned reply { reply is :ok(stored) and stored.size == size })
+    and (every Bus.pause returned reply { reply is :done })
+}
+
+spec fn operation_count() -> Int { Bus.program.calls.size + Bus.erase.calls.size }
+
+// The status is read once as a call begins, and once after each write-enable, operation or pause.
+// So a latch that's wrong can't be asked about again.
+spec fn status_reads_due() -> Int {
+  1 + Bus.write_enable.calls.size + operation_count() + Bus.pause.calls.size
 }
