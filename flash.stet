@@ -112,13 +112,14 @@ pub fn Flash.read(edit self, address: Int, size: Int) -> List<u8> fails Fault | 
     refusal is :off_the_chip and Bus.status never called and Bus.read never called
   }
 
-  // The call stops at its first fault.
+  // The call stops at its first fault, and reports that one.
   claim before Bus.status { bus_has_worked() }
   claim before Bus.pause { bus_has_worked() }
   claim before Bus.read { bus_has_worked() }
   claim before Bus.status { Bus.status.calls.size + 1 == status_reads_due() }
   claim before Bus.pause { was_last_seen_busy() }
   claim bus_has_worked() or fails Fault(_)
+  claim if fails Fault(fault) { has_happened(fault) }
 
   if not @geometry.holds(address, size) { fail Refusal.off_the_chip }
   _ = wait_until_idle(@polling)
@@ -209,7 +210,7 @@ pub fn Flash.write(edit self, address: Int, bytes: [u8]) fails Fault | Refusal u
   claim never fails Refusal.not_whole_sectors
   claim if fails Refusal(_) { Bus.write_enable never called and Bus.program never called }
 
-  // The call stops at its first fault.
+  // The call stops at its first fault, and reports that one.
   claim before Bus.status { bus_has_worked() }
   claim before Bus.pause { bus_has_worked() }
   claim before Bus.read { bus_has_worked() }
@@ -219,6 +220,7 @@ pub fn Flash.write(edit self, address: Int, bytes: [u8]) fails Fault | Refusal u
   claim before Bus.status { Bus.status.calls.size + 1 == status_reads_due() }
   claim before Bus.pause { was_last_seen_busy() }
   claim bus_has_worked() or fails Fault(_)
+  claim if fails Fault(fault) { has_happened(fault) }
 
   if not @geometry.holds(address, bytes.size) { fail Refusal.off_the_chip }
   _ = wait_until_idle(@polling)
@@ -282,7 +284,7 @@ pub fn Flash.erase(edit self, address: Int, size: Int) fails Fault | Refusal use
   claim never fails Refusal.needs_erase(_)
   claim if fails Refusal(_) { Bus.write_enable never called and Bus.erase never called }
 
-  // The call stops at its first fault.
+  // The call stops at its first fault, and reports that one.
   claim before Bus.status { bus_has_worked() }
   claim before Bus.pause { bus_has_worked() }
   claim before Bus.write_enable { bus_has_worked() }
@@ -290,6 +292,7 @@ pub fn Flash.erase(edit self, address: Int, size: Int) fails Fault | Refusal use
   claim before Bus.status { Bus.status.calls.size + 1 == status_reads_due() }
   claim before Bus.pause { was_last_seen_busy() }
   claim bus_has_worked() or fails Fault(_)
+  claim if fails Fault(fault) { has_happened(fault) }
 
   if not @geometry.holds(address, size) { fail Refusal.off_the_chip }
   sector_size = @geometry.sector_size
@@ -483,4 +486,48 @@ spec fn operation_count() -> Int { Bus.program.calls.size + Bus.erase.calls.size
 // So a latch that's wrong can't be asked about again.
 spec fn status_reads_due() -> Int {
   1 + Bus.write_enable.calls.size + operation_count() + Bus.pause.calls.size
+}
+
+// Whether the bus or the chip has done what the fault says.
+spec fn has_happened(fault: Fault) -> Bool {
+  match fault {
+    :bus_failed(reason) => Bus.write_enable returned :failed(reason)
+      or Bus.program returned :failed(reason)
+      or Bus.erase returned :failed(reason)
+      or Bus.status returned :failed(reason)
+      or Bus.read returned :failed(reason)
+    :bad_reply => Bus.write_enable returned :malformed
+      or Bus.program returned :malformed
+      or Bus.erase returned :malformed
+      or Bus.status returned :malformed
+      or Bus.read returned :malformed
+      or Bus.pause returned :malformed
+      or any Bus.read(_, size) returned :ok(stored) { stored.size != size }
+    :timed_out => Bus.write_enable returned :timed_out
+      or Bus.program returned :timed_out
+      or Bus.erase returned :timed_out
+      or Bus.status returned :timed_out
+      or Bus.read returned :timed_out
+      or Bus.pause returned :timed_out
+    :canceled => Bus.write_enable returned :canceled
+      or Bus.program returned :canceled
+      or Bus.erase returned :canceled
+      or Bus.status returned :canceled
+      or Bus.read returned :canceled
+      or Bus.pause returned :canceled
+    :still_busy(_) => has_fresh_status() and was_last_seen_busy()
+    :not_enabled => has_fresh_status()
+      and was_last_seen_idle()
+      and was_last_seen_disabled()
+      and Bus.write_enable.calls.size == operation_count() + 1
+    :ignored => has_fresh_status()
+      and was_last_seen_idle()
+      and was_last_seen_enabled()
+      and 0 < operation_count() == Bus.write_enable.calls.size
+  }
+}
+
+// The bus has worked, and nothing has happened since the last status read.
+spec fn has_fresh_status() -> Bool {
+  bus_has_worked() and Bus.status.calls.size == status_reads_due()
 }

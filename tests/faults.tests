@@ -69,12 +69,53 @@ test "a failed transfer is reported with the bus's reason" {
   expect write_and_erase(edit chip) fails Fault.bus_failed("unplugged")
 }
 
+test "a canceled transfer is reported as canceled" {
+  var chip = new_driver()
+  match each(Operation.all) {
+    :status => Bus.status.answer_next(:canceled)
+    :read => Bus.read.answer_next(:canceled)
+    :write_enable => Bus.write_enable.answer_next(:canceled)
+    :program => Bus.program.answer_next(:canceled)
+    :erase => Bus.erase.answer_next(:canceled)
+  }
+
+  expect write_and_erase(edit chip) fails Fault.canceled
+}
+
+test "a transfer that times out is reported as timed out" {
+  var chip = new_driver()
+  match each(Operation.all) {
+    :status => Bus.status.answer_next(:timed_out)
+    :read => Bus.read.answer_next(:timed_out)
+    :write_enable => Bus.write_enable.answer_next(:timed_out)
+    :program => Bus.program.answer_next(:timed_out)
+    :erase => Bus.erase.answer_next(:timed_out)
+  }
+
+  expect write_and_erase(edit chip) fails Fault.timed_out
+}
+
+test "a transfer that breaks is reported as a bad reply" {
+  var chip = new_driver()
+  match each(Operation.all) {
+    :status => Bus.status.answer_next(:malformed)
+    :read => Bus.read.answer_next(:malformed)
+    :write_enable => Bus.write_enable.answer_next(:malformed)
+    :program => Bus.program.answer_next(:malformed)
+    :erase => Bus.erase.answer_next(:malformed)
+  }
+
+  expect write_and_erase(edit chip) fails Fault.bad_reply
+}
+
 test "a write stops when its pause is cut short" {
   var chip = new_driver()
   Bus.pause.answer_next(:canceled)
   expect chip.write(250, record) fails Fault.canceled
   Bus.pause.answer_next(:timed_out)
   expect chip.write(250, record) fails Fault.timed_out
+  Bus.pause.answer_next(:malformed)
+  expect chip.write(250, record) fails Fault.bad_reply
   expect Bus.program.calls.size == 1
 }
 
