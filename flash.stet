@@ -86,6 +86,9 @@ pub fn Flash.new(
   busy_limit: Duration = 5s,
   poll_interval: PollInterval = 100us,
 ) -> Flash {
+  claim result.geometry == geometry
+  claim result.polling.busy_limit == busy_limit and result.polling.interval == poll_interval
+
   Flash { geometry, polling: Polling { busy_limit, interval: poll_interval } }
 }
 
@@ -120,6 +123,12 @@ pub fn Flash.read(edit self, address: Int, size: Int) -> List<u8> fails Fault | 
   claim before Bus.pause { was_last_seen_busy() }
   claim bus_has_worked() or fails Fault(_)
   claim if fails Fault(fault) { has_happened(fault) }
+
+  // It waits as the driver was told to, and leaves those settings and the geometry alone.
+  claim never uses Bus.pause except [wait_until_idle]
+  claim before wait_until_idle(polling) { polling == old @polling }
+  claim if fails Fault.still_busy(limit) { wait_until_idle failed :still_busy(limit) }
+  claim identical(self, old self)
 
   if not @geometry.holds(address, size) { fail Refusal.off_the_chip }
   _ = wait_until_idle(@polling)
@@ -222,6 +231,12 @@ pub fn Flash.write(edit self, address: Int, bytes: [u8]) fails Fault | Refusal u
   claim bus_has_worked() or fails Fault(_)
   claim if fails Fault(fault) { has_happened(fault) }
 
+  // It waits as the driver was told to, and leaves those settings and the geometry alone.
+  claim never uses Bus.pause except [wait_until_idle]
+  claim before wait_until_idle(polling) { polling == old @polling }
+  claim if fails Fault.still_busy(limit) { wait_until_idle failed :still_busy(limit) }
+  claim identical(self, old self)
+
   if not @geometry.holds(address, bytes.size) { fail Refusal.off_the_chip }
   _ = wait_until_idle(@polling)
 
@@ -294,6 +309,12 @@ pub fn Flash.erase(edit self, address: Int, size: Int) fails Fault | Refusal use
   claim bus_has_worked() or fails Fault(_)
   claim if fails Fault(fault) { has_happened(fault) }
 
+  // It waits as the driver was told to, and leaves those settings and the geometry alone.
+  claim never uses Bus.pause except [wait_until_idle]
+  claim before wait_until_idle(polling) { polling == old @polling }
+  claim if fails Fault.still_busy(limit) { wait_until_idle failed :still_busy(limit) }
+  claim identical(self, old self)
+
   if not @geometry.holds(address, size) { fail Refusal.off_the_chip }
   sector_size = @geometry.sector_size
   if address % sector_size != 0 or size % sector_size != 0 { fail Refusal.not_whole_sectors }
@@ -316,6 +337,16 @@ fn check_programmable(layout: Geometry, address: Size, bytes: [u8]) {
 
   var done = 0
   while done < bytes.size {
+    // The claims of `write` about its reads rest on this.
+    invariant done == bytes_read() and done <= bytes.size
+    invariant every Bus.read(at, size) returned reply {
+      reply is :ok(stored)
+        and stored.size == size
+        and address <= at
+        and at + size <= address + done
+        and can_become(stored, bytes[at - address..at - address + size])
+    }
+
     size = layout.piece_size(address + done, bytes.size - done)
     stored = read_piece(address + done, size)
     if find_conflict(stored, bytes[done..done + size]) is some(index) {
@@ -353,8 +384,20 @@ fn wait_until_finished(polling: Polling) {
 // Polls until the chip isn't busy, and returns that status. Each call of the driver begins with
 // this, since a restart or a fault may have left an operation running.
 fn wait_until_idle(polling: Polling) -> Status {
+  // It gives up once its pauses add up to the limit, and no sooner.
+  claim before Bus.pause(time) {
+    time == polling.interval and time_paused(polling) < polling.busy_limit.micros()
+  }
+
+  claim if fails Fault.still_busy(limit) {
+    limit == polling.busy_limit and time_paused(polling) >= limit.micros()
+  }
+
   var time_left = polling.busy_limit
   loop {
+    // The callers' counts of status reads rest on this.
+    invariant Bus.status.calls.size == Bus.pause.calls.size
+
     status = read_status()
     if not status.is_busy { return status }
     if time_left <= 0s { fail Fault.still_busy(polling.busy_limit) }
@@ -531,3 +574,5 @@ spec fn has_happened(fault: Fault) -> Bool {
 spec fn has_fresh_status() -> Bool {
   bus_has_worked() and Bus.status.calls.size == status_reads_due()
 }
+
+spec fn time_paused(polling: Polling) -> Int { Bus.pause.calls.size * polling.interval.micros() }

@@ -39,6 +39,41 @@ test "a chip that finishes just at the limit isn't given up on" {
   expect chip.read(0, 1) succeeds
 }
 
+test "by default, a busy chip is polled every 100us for 5s" {
+  var chip = Flash.new(fake_geometry)
+  Bus.busy_for = 100us
+  _ = chip.read(0, 1)
+  expect Bus.pause.calls.map(call => call.args.time) == [100us]
+
+  var coarse = Flash.new(fake_geometry, poll_interval: 1s)
+  Bus.busy_for = 1h
+  expect coarse.read(0, 1) fails Fault.still_busy(5s)
+}
+
+test "the last pause may pass a limit that the interval doesn't divide" {
+  var chip = Flash.new(fake_geometry, busy_limit: 10ms, poll_interval: 4ms)
+  Bus.busy_for = 1h
+  expect chip.read(0, 1) fails Fault.still_busy(10ms)
+  expect Bus.pause.calls.size == 3
+}
+
+test "with no time to wait, a chip is asked once" {
+  limit = each(0s, -1s)
+  var chip = Flash.new(fake_geometry, busy_limit: limit)
+  expect chip.read(0, 1) succeeds
+  Bus.busy_for = 1ms
+  expect chip.read(0, 1) fails Fault.still_busy(limit)
+  expect Bus.status.calls.size == 2 and Bus.pause never called
+}
+
+test "the limit is for each wait, and not for the whole call" {
+  var chip = Flash.new(fake_geometry, busy_limit: 50ms, poll_interval: 10ms)
+  expect chip.erase(0, 12_288) succeeds
+  Bus.erase_time = 60ms
+  expect chip.erase(0, 12_288) fails Fault.still_busy(50ms)
+  expect Bus.erase.calls.size == 4
+}
+
 test "a reply of the wrong size is a fault" {
   var chip = Flash.new(fake_geometry)
   Bus.read.answer_next(:ok(List.filled(each(0, 1, 3), u8(0))))
