@@ -1,6 +1,11 @@
 // The fake chip is strict, so each test here also fails if the driver misuses it.
 with flash
 
+test "a test that says `with flash` gets a strict, idle and erased chip of 64 KiB" {
+  expect Bus.is_strict and not Bus.is_busy() and not Bus.is_write_enabled
+  expect Bus.geometry == fake_geometry and Bus.memory == List.filled(65_536, u8(0xff))
+}
+
 test "a read returns the bytes of several pages" {
   var chip = Flash.new(fake_geometry)
   for at in 0..1024 { Bus.memory[at] = u8(at % 251) }

@@ -1,5 +1,5 @@
 // These tests send commands straight to the fake chip, as a faulty driver might.
-import flash { Bus, FakeChip, Status }
+import flash { Bus, FakeChip, Misuse, Status }
 import sim
 import tasks
 
@@ -48,7 +48,7 @@ test "a busy chip drops everything but a status read" {
   expect Bus.read(0, 1) == :ok([0xff])
   _ = Bus.pause(1s)
   expect Bus.memory[..2] == [1, 0xff] and not Bus.is_write_enabled
-  expect Bus.misuses == List.filled(4, flash.Misuse.sent_while_busy)
+  expect Bus.misuses == List.filled(4, Misuse.sent_while_busy)
 }
 
 test "a program wraps around to the start of its page" {
@@ -77,9 +77,9 @@ test "an erase fills one whole sector with ones, and takes its time" {
   Bus.memory.fill(0)
   _ = Bus.write_enable()
   _ = Bus.erase(5000)
-  _ = Bus.pause(44ms)
+  _ = Bus.pause(45ms - 1us)
   expect Bus.is_busy()
-  _ = Bus.pause(1ms)
+  _ = Bus.pause(1us)
   expect not Bus.is_busy() and not Bus.is_write_enabled
   expect Bus.memory.count(byte => byte == 0xff) == 4096
   expect Bus.memory[4096..8192].all(byte => byte == 0xff)
@@ -90,7 +90,7 @@ test "a command for an address that's off the chip is dropped" {
   _ = Bus.erase(65_536)
   _ = Bus.read(65_535, 2)
   expect Bus.memory.all(byte => byte == 0xff)
-  expect Bus.misuses == List.filled(3, flash.Misuse.off_the_chip)
+  expect Bus.misuses == List.filled(3, Misuse.off_the_chip)
 }
 
 test "a chip is strict unless it's told not to be" {
@@ -99,4 +99,59 @@ test "a chip is strict unless it's told not to be" {
   expect tasks.isolated(() => with Bus = FakeChip.new() {
     program_and_wait(255, [1, 2])
   }) fails tasks.StopReport { reason: :panic, .. }
+}
+
+fn provoke(misuse: Misuse) {
+  match misuse {
+    :sent_while_busy => {
+      _ = Bus.write_enable()
+      _ = Bus.erase(0)
+      _ = Bus.write_enable()
+    }
+    :no_write_enable => _ = Bus.program(0, [1])
+    :off_the_chip => _ = Bus.read(65_535, 2)
+    :crossed_page => program_and_wait(255, [1, 2])
+    :zero_to_one => {
+      program_and_wait(0, [1])
+      program_and_wait(0, [2])
+    }
+  }
+}
+
+test "a strict chip fails the test for every kind of misuse" {
+  misuse = each(Misuse.all)
+  provoke(misuse)
+  expect Bus.misuses == [misuse]
+
+  sim.allow_panics(1)
+  expect tasks.isolated(() => with Bus = FakeChip.new() {
+    provoke(misuse)
+  }) fails tasks.StopReport { reason: :panic, .. }
+}
+
+test "a write-enable that a busy chip drops doesn't set the latch" {
+  Bus.busy_for = 1ms
+  _ = Bus.write_enable()
+  expect not Bus.is_write_enabled
+}
+
+test "a test can set how long each operation takes" {
+  Bus.program_time = 2ms
+  Bus.erase_time = 3s
+  _ = Bus.write_enable()
+  _ = Bus.program(0, [1])
+  expect Bus.busy_for == 2ms
+  _ = Bus.pause(1s)
+  expect Bus.busy_for == 0s
+  _ = Bus.write_enable()
+  _ = Bus.erase(0)
+  expect Bus.busy_for == 3s
+}
+
+test "the chip's time passes in a status read, and not in a sleep" {
+  Bus.busy_for = 1ms
+  _ = tasks.sleep(1s)
+  expect Bus.busy_for == 1ms
+  _ = Bus.status()
+  expect Bus.busy_for == 990us
 }

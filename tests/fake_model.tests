@@ -1,0 +1,121 @@
+// Compares the fake chip with a plain model of a real one, on tiny chips of many layouts. The
+// commands are often misuses, since those are what the fake is there to catch.
+import flash { Bus, FakeChip, Geometry, Misuse }
+
+type Count = Int where 1 <= it <= 3
+type Address = Int where 0 <= it <= 12
+type ShortBytes = List<u8> where it.size <= 5
+
+type Command =
+  | write_enable
+  | program(Address, ShortBytes)
+  | erase(Address)
+  | read(Address, Count)
+  | finish
+
+// Either one command, or a change with a write-enable before it and a wait after it.
+type Step = bare(Command) | careful_program(Address, ShortBytes) | careful_erase(Address)
+
+fn Step.commands(self) -> List<Command> {
+  match self {
+    :bare(command) => [command]
+    :careful_program(address, bytes) => [:write_enable, :program(address, bytes), :finish]
+    :careful_erase(address) => [:write_enable, :erase(address), :finish]
+  }
+}
+
+type Model {
+  geometry: Geometry,
+  cells: List<u8>,
+  is_busy: Bool = false,
+  is_write_enabled: Bool = false,
+  misuses: List<Misuse> = [],
+}
+
+fn Model.reason_to_drop(self, command: Command) -> Misuse? {
+  match command {
+    :finish => none
+    _ if @is_busy => :sent_while_busy
+    :program(_, _) | :erase(_) if not @is_write_enabled => :no_write_enable
+    :program(address, _) | :erase(address) if address >= @cells.size => :off_the_chip
+    :read(address, size) if address + size > @cells.size => :off_the_chip
+    else => none
+  }
+}
+
+fn Model.program(edit self, address: Int, bytes: [u8]) {
+  // The chip's buffer, where a byte that wraps around replaces an earlier one.
+  var buffer = Map<Int, u8>(), at = address, has_wrapped = false
+  for byte in bytes {
+    if at / @geometry.page_size != address / @geometry.page_size {
+      at -= @geometry.page_size
+      has_wrapped = true
+    }
+
+    buffer[at] = byte
+    at += 1
+  }
+
+  if has_wrapped { @misuses.push(:crossed_page) }
+  if buffer.any((cell, byte) => (byte & ~@cells[cell]) != 0) { @misuses.push(:zero_to_one) }
+  for cell, byte in buffer { @cells[cell] &= byte }
+}
+
+fn Model.erase(edit self, address: Int) {
+  for at in 0..@cells.size {
+    if at / @geometry.sector_size == address / @geometry.sector_size { @cells[at] = 0xff }
+  }
+}
+
+fn Model.run(edit self, command: Command) {
+  if @reason_to_drop(command) is some(misuse) {
+    @misuses.push(misuse)
+    return
+  }
+
+  match command {
+    :write_enable => @is_write_enabled = true
+    :program(address, bytes) => @program(address, bytes)
+    :erase(address) => @erase(address)
+    :read(_, _) => {}
+    :finish => if @is_busy { @is_write_enabled = false }
+  }
+
+  @is_busy = command is :program(_, _) | :erase(_)
+}
+
+fn Model.answer(self, address: Address, size: Count) -> List<u8> {
+  if @reason_to_drop(:read(address, size)) is none {
+    copy @cells[address..address + size]
+  } else {
+    List.filled(size, u8(0xff))
+  }
+}
+
+test "the fake chip does what a real one would, and lists each misuse" (
+  page_size: Count,
+  pages: Count,
+  sectors: Count,
+  steps: List<Step>,
+) {
+  sector_size = page_size * pages
+  geometry = Geometry { page_size, sector_size, size: sector_size * sectors }
+  var model = Model { geometry, cells: List.filled(geometry.size, u8(0xff)) }
+  with Bus = FakeChip.new(geometry) {
+    Bus.is_strict = false
+    for command in steps.flat_map(step => step.commands()) {
+      match command {
+        :write_enable => expect Bus.write_enable() == :done
+        :program(address, bytes) => expect Bus.program(address, bytes) == :done
+        :erase(address) => expect Bus.erase(address) == :done
+        :read(address, size) => expect Bus.read(address, size) == :ok(model.answer(address, size))
+        :finish => expect Bus.pause(1s) == :done
+      }
+
+      model.run(command)
+      expect Bus.memory == model.cells
+      expect Bus.misuses == model.misuses
+      expect Bus.is_busy() == model.is_busy and Bus.is_write_enabled == model.is_write_enabled
+    }
+  }
+}
