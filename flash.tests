@@ -71,6 +71,12 @@ test "with no time to wait, a chip is asked once" {
   expect Bus.status.calls.size == 2 and Bus.pause never called
 }
 
+// With no pause, the limit would never be reached.
+test "a poll interval has to be positive" {
+  expect PollInterval.of(each(0s, -1us)) is none
+  expect PollInterval.of(1us) is not none
+}
+
 test "the limit is for each wait, and not for the whole call" {
   var chip = Flash.new(fake_geometry, busy_limit: 50ms, poll_interval: 10ms)
   expect chip.erase(0, 12_288) succeeds

@@ -1,3 +1,6 @@
+import sim
+import tasks
+
 const common = Geometry { page_size: 256, sector_size: 4096, size: 65_536 }
 
 test "a piece stops at the end of its page" {
@@ -20,4 +23,18 @@ test "a range has to be on the chip" {
   expect not common.holds(-1, 1) and not common.holds(1, -1)
   expect not common.holds(Int.max_value(), Int.max_value())
   expect not common.holds(Int.min_value(), Int.min_value())
+}
+
+fn make(page_size: Size, sector_size: Size, size: Size) -> Geometry {
+  Geometry { page_size, sector_size, size }
+}
+
+test "a geometry's sizes have to be positive, and divide each other" {
+  (page_size, sector_size, size) =
+    each((0, 4, 8), (2, 0, 8), (2, 4, 0), (3, 4, 12), (2, 4, 6), (8, 4, 8), (2, 8, 4))
+  sim.allow_panics(1)
+  expect tasks.isolated(() => make(page_size, sector_size, size)) fails tasks.StopReport {
+    reason: :panic,
+    ..,
+  }
 }
