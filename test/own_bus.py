@@ -189,5 +189,21 @@ class SimulatedBus(unittest.TestCase):
         ])
 
 
+class Misuses(unittest.TestCase):
+    def test_a_driver_cannot_be_copied_shared_or_resized(self):
+        # Each is checked alone, since stet reports errors that are alike as one.
+        heading, *misuses = (package / "tests/user/misuses.stet").read_text().split("\n\n")
+        (project / "tmp").mkdir(exist_ok=True)
+        for misuse in misuses:
+            with self.subTest(misuse):
+                (project / "tmp/misuse.stet").write_text(f"{heading}\n\n{misuse.strip()}\n")
+                done = subprocess.run(
+                    ["stet", "check", "tmp/misuse.stet"],
+                    cwd=project, capture_output=True, text=True, timeout=300,
+                )
+                errors = re.findall(r": error: ([\w-]+)", done.stdout + done.stderr)
+                self.assertEqual(errors, [misuse.split("// ")[1].strip()])
+
+
 if __name__ == "__main__":
     unittest.main()
