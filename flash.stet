@@ -245,6 +245,8 @@ pub fn Flash.write(edit self, address: Int, bytes: [u8]) fails Fault | Refusal u
 
   var done = 0
   while done < bytes.size {
+    // The claims on where each piece starts, and on the status reads, rest on these.
+    invariant done == programmed_size()
     invariant Bus.status.calls.size == status_reads_due()
 
     size = @geometry.piece_size(address + done, bytes.size - done)
