@@ -22,6 +22,7 @@
 - An erase of part of a sector is refused, and never rounded up.
 - An empty range is accepted anywhere from address 0 to the chip's size, though an erase's still has to be on a sector boundary. It only waits for the chip to be idle.
 - A call stops at its first fault, and the driver retries nothing.
+- A pause is never shortened, so the last one of a wait may pass `busy_limit`. With a limit of zero or less, a busy chip is asked once.
 - If the latch isn't set after a write-enable, the call fails with `not_enabled`. If it's still set after a program or an erase, the call fails with `ignored`.
 - A fault can leave the latch set, since the chip has no command that clears it.
 - No transfer is longer than a page, reads included.
