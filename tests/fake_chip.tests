@@ -155,3 +155,12 @@ test "the chip's time passes in a status read, and not in a sleep" {
   _ = Bus.status()
   expect Bus.busy_for == 990us
 }
+
+test "an operation that a test cuts short has still used up its write-enable" {
+  _ = Bus.write_enable()
+  _ = Bus.erase(0)
+  Bus.busy_for = 0s
+  expect Bus.status() == :ok(Status { is_busy: false, is_write_enabled: false })
+  _ = Bus.program(0, [1])
+  expect Bus.memory[0] == 0xff and Bus.misuses == [:no_write_enable]
+}
