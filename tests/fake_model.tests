@@ -6,21 +6,28 @@ type Count = Int where 1 <= it <= 3
 type Address = Int where 0 <= it <= 12
 type ShortBytes = List<u8> where it.size <= 5
 
+// Each way that a test can bring an operation to its end.
+type Ending = pause | poll | set_busy_for
+
 type Command =
   | write_enable
   | program(Address, ShortBytes)
   | erase(Address)
   | read(Address, Count)
-  | finish
+  | start_busy  // The test puts the chip in the middle of an operation.
+  | finish(Ending)
 
 // Either one command, or a change with a write-enable before it and a wait after it.
-type Step = bare(Command) | careful_program(Address, ShortBytes) | careful_erase(Address)
+type Step =
+  | bare(Command)
+  | careful_program(Address, ShortBytes, Ending)
+  | careful_erase(Address, Ending)
 
 fn Step.commands(self) -> List<Command> {
   match self {
     :bare(command) => [command]
-    :careful_program(address, bytes) => [:write_enable, :program(address, bytes), :finish]
-    :careful_erase(address) => [:write_enable, :erase(address), :finish]
+    :careful_program(at, bytes, ending) => [:write_enable, :program(at, bytes), :finish(ending)]
+    :careful_erase(at, ending) => [:write_enable, :erase(at), :finish(ending)]
   }
 }
 
@@ -34,7 +41,7 @@ type Model {
 
 fn Model.reason_to_drop(self, command: Command) -> Misuse? {
   match command {
-    :finish => none
+    :start_busy | :finish(_) => none
     _ if @is_busy => :sent_while_busy
     :program(_, _) | :erase(_) if not @is_write_enabled => :no_write_enable
     :program(address, _) | :erase(address) if address >= @cells.size => :off_the_chip
@@ -74,14 +81,14 @@ fn Model.run(edit self, command: Command) {
   }
 
   match command {
-    :write_enable => @is_write_enabled = true
+    :write_enable | :start_busy => @is_write_enabled = true
     :program(address, bytes) => @program(address, bytes)
     :erase(address) => @erase(address)
     :read(_, _) => {}
-    :finish => if @is_busy { @is_write_enabled = false }
+    :finish(_) => if @is_busy { @is_write_enabled = false }
   }
 
-  @is_busy = command is :program(_, _) | :erase(_)
+  @is_busy = command is :program(_, _) | :erase(_) | :start_busy
 }
 
 fn Model.answer(self, address: Address, size: Count) -> List<u8> {
@@ -103,13 +110,20 @@ test "the fake chip does what a real one would, and lists each misuse" (
   var model = Model { geometry, cells: List.filled(geometry.size, u8(0xff)) }
   with Bus = FakeChip.new(geometry) {
     Bus.is_strict = false
+    Bus.erase_time = 1ms  // So that polling it to its end is quick.
     for command in steps.flat_map(step => step.commands()) {
       match command {
         :write_enable => expect Bus.write_enable() == :done
         :program(address, bytes) => expect Bus.program(address, bytes) == :done
         :erase(address) => expect Bus.erase(address) == :done
         :read(address, size) => expect Bus.read(address, size) == :ok(model.answer(address, size))
-        :finish => expect Bus.pause(1s) == :done
+        :start_busy => {
+          Bus.busy_for = 2ms
+          expect Bus.pause(1ms) == :done
+        }
+        :finish(:pause) => expect Bus.pause(1s) == :done
+        :finish(:poll) => while Bus.is_busy() { _ = Bus.status() }
+        :finish(:set_busy_for) => Bus.busy_for = 0s
       }
 
       model.run(command)
