@@ -26,9 +26,12 @@ pub shared type FakeChip {
   pub is_strict: Bool = true,
   pub readonly misuses: List<Misuse> = [],
 
-  // How long the chip will stay busy. Set it to start a test in the middle of an operation.
+  // How long the chip will stay busy. Set it to start a test in the middle of an operation, or to
+  // 0s to end one.
   pub busy_for: Duration = 0s,
-  pub readonly is_write_enabled: Bool = false,
+
+  // A write-enable has come, and no operation has used it up.
+  has_write_enable: Bool = false,
 }
 
 with Bus = replaceable(FakeChip.new())
@@ -47,7 +50,7 @@ pub fn FakeChip.new(geometry: Geometry = fake_geometry) -> FakeChip {
 pub FakeChip is Bus {
   fn write_enable(edit self) -> Bus.write_enable {
     if sim.should_fail("write_enable") { return :failed(lost_command) }
-    if @accepts_command() { @is_write_enabled = true }
+    if @accepts_command() { @has_write_enable = true }
     if sim.should_fail("write_enable's reply") { :failed(lost_reply) } else { :done }
   }
 
@@ -74,7 +77,7 @@ pub FakeChip is Bus {
 
   fn status(edit self) -> Bus.status {
     if sim.should_fail("status") { return :failed(lost_reply) }
-    status = Status { is_busy: @is_busy(), is_write_enabled: @is_write_enabled }
+    status = Status { is_busy: @is_busy(), is_write_enabled: @is_write_enabled() }
     @pass_time(status_read_time)
     :ok(status)
   }
@@ -96,6 +99,9 @@ pub FakeChip is Bus {
 
 pub fn FakeChip.is_busy(self) -> Bool { @busy_for > 0s }
 
+// The latch, which stays set until an operation ends.
+pub fn FakeChip.is_write_enabled(self) -> Bool { @has_write_enable or @is_busy() }
+
 fn FakeChip.accepts_command(edit self) -> Bool { @demand(not @is_busy(), :sent_while_busy) }
 
 fn FakeChip.accepts_range(edit self, address: Size, size: Size) -> Bool {
@@ -103,7 +109,7 @@ fn FakeChip.accepts_range(edit self, address: Size, size: Size) -> Bool {
 }
 
 fn FakeChip.accepts_change(edit self, address: Size) -> Bool {
-  @accepts_command() and @demand(@is_write_enabled, :no_write_enable) and @accepts_range(address, 1)
+  @accepts_command() and @demand(@has_write_enable, :no_write_enable) and @accepts_range(address, 1)
 }
 
 // Reports a misuse unless `is_met`, and returns `is_met`.
@@ -135,11 +141,11 @@ fn FakeChip.program_page(edit self, address: Size, bytes: [u8]) {
 
 fn FakeChip.start_work(edit self, time: Duration) {
   @busy_for = time
-  @is_write_enabled = @is_busy()
+  @has_write_enable = false
 }
 
 fn FakeChip.pass_time(edit self, time: Duration) {
   if not @is_busy() { return }
   @busy_for = max(@busy_for - time, 0s)
-  if not @is_busy() { @is_write_enabled = false }
+  @has_write_enable = false  // An operation that a test started uses one up too.
 }

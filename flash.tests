@@ -2,7 +2,7 @@
 with flash
 
 test "a test that says `with flash` gets a strict, idle and erased chip of 64 KiB" {
-  expect Bus.is_strict and not Bus.is_busy() and not Bus.is_write_enabled
+  expect Bus.is_strict and not Bus.is_busy() and not Bus.is_write_enabled()
   expect Bus.geometry == fake_geometry and Bus.memory == List.filled(65_536, u8(0xff))
 }
 

@@ -47,7 +47,7 @@ test "a busy chip drops everything but a status read" {
   _ = Bus.write_enable()
   expect Bus.read(0, 1) == :ok([0xff])
   _ = Bus.pause(1s)
-  expect Bus.memory[..2] == [1, 0xff] and not Bus.is_write_enabled
+  expect Bus.memory[..2] == [1, 0xff] and not Bus.is_write_enabled()
   expect Bus.misuses == List.filled(4, Misuse.sent_while_busy)
 }
 
@@ -80,7 +80,7 @@ test "an erase fills one whole sector with ones, and takes its time" {
   _ = Bus.pause(45ms - 1us)
   expect Bus.is_busy()
   _ = Bus.pause(1us)
-  expect not Bus.is_busy() and not Bus.is_write_enabled
+  expect not Bus.is_busy() and not Bus.is_write_enabled()
   expect Bus.memory.count(byte => byte == 0xff) == 4096
   expect Bus.memory[4096..8192].all(byte => byte == 0xff)
 }
@@ -132,7 +132,8 @@ test "a strict chip fails the test for every kind of misuse" {
 test "a write-enable that a busy chip drops doesn't set the latch" {
   Bus.busy_for = 1ms
   _ = Bus.write_enable()
-  expect not Bus.is_write_enabled
+  Bus.busy_for = 0s
+  expect not Bus.is_write_enabled()
 }
 
 test "a test can set how long each operation takes" {

@@ -14,18 +14,18 @@ fn with_fault<T: Owned>(place: Str, transfer: fn() -> T) -> T {
 
 test "a write-enable can be lost on its way to the chip" {
   expect with_fault("write_enable", () => Bus.write_enable()) == :failed(lost_command)
-  expect not Bus.is_write_enabled
+  expect not Bus.is_write_enabled()
 }
 
 test "a write-enable can set the latch, and lose its reply" {
   expect with_fault("write_enable_s_reply", () => Bus.write_enable()) == :failed(lost_reply)
-  expect Bus.is_write_enabled
+  expect Bus.is_write_enabled()
 }
 
 test "a program can be lost on its way to the chip" {
   _ = Bus.write_enable()
   expect with_fault("program", () => Bus.program(0, [7])) == :failed(lost_command)
-  expect Bus.memory[0] == 0xff and not Bus.is_busy() and Bus.is_write_enabled
+  expect Bus.memory[0] == 0xff and not Bus.is_busy() and Bus.is_write_enabled()
 }
 
 test "a program can start, and lose its reply" {
@@ -38,7 +38,7 @@ test "an erase can be lost on its way to the chip" {
   Bus.memory[0] = 7
   _ = Bus.write_enable()
   expect with_fault("erase", () => Bus.erase(0)) == :failed(lost_command)
-  expect Bus.memory[0] == 7 and not Bus.is_busy() and Bus.is_write_enabled
+  expect Bus.memory[0] == 7 and not Bus.is_busy() and Bus.is_write_enabled()
 }
 
 test "an erase can start, and lose its reply" {

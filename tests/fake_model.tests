@@ -129,7 +129,7 @@ test "the fake chip does what a real one would, and lists each misuse" (
       model.run(command)
       expect Bus.memory == model.cells
       expect Bus.misuses == model.misuses
-      expect Bus.is_busy() == model.is_busy and Bus.is_write_enabled == model.is_write_enabled
+      expect Bus.is_busy() == model.is_busy and Bus.is_write_enabled() == model.is_write_enabled
     }
   }
 }
