@@ -1,5 +1,6 @@
 // These tests send commands straight to the fake chip, as a faulty driver might.
 import flash { Bus, FakeChip, Misuse, Status }
+import runtime
 import sim
 import tasks
 
@@ -127,6 +128,20 @@ test "a strict chip fails the test for every kind of misuse" {
   expect tasks.isolated(() => with Bus = FakeChip.new() {
     provoke(misuse)
   }) fails tasks.StopReport { reason: :panic, .. }
+}
+
+// Returns the message that a strict chip fails a test with.
+fn complaint_about(misuse: Misuse) -> Text {
+  sim.allow_panics(1)
+  tasks.isolated(() => with Bus = FakeChip.new() { provoke(misuse) }) catch _ {
+    return runtime.last_stop()?.message else panic("the call was stopped")
+  }
+
+  panic("a strict chip stops at a misuse")
+}
+
+test "a strict chip says that a program crossed a page" {
+  expect complaint_about(:crossed_page) == "the flash chip was misused: crossed_page"
 }
 
 test "a write-enable that a busy chip drops doesn't set the latch" {
