@@ -144,6 +144,11 @@ test "a strict chip says that a program crossed a page" {
   expect complaint_about(:crossed_page) == "the flash chip was misused: crossed_page"
 }
 
+test "a strict chip names every kind of misuse" {
+  misuse = each(Misuse.all)
+  expect complaint_about(misuse) == "the flash chip was misused: {misuse}"
+}
+
 test "a write-enable that a busy chip drops doesn't set the latch" {
   Bus.busy_for = 1ms
   _ = Bus.write_enable()
