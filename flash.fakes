@@ -115,11 +115,22 @@ fn FakeChip.accepts_change(edit self, address: Size) -> Bool {
 // Reports a misuse unless `is_met`, and returns `is_met`.
 fn FakeChip.demand(edit self, is_met: Bool, misuse: Misuse) -> Bool {
   if not is_met {
-    if @is_strict { panic("the flash chip was misused: {misuse}") }
+    if @is_strict { fail_test(misuse) }
     @misuses.push(misuse)
   }
 
   is_met
+}
+
+// A panic's message is shown as it's written, with nothing filled in, so each kind has its own.
+fn fail_test(misuse: Misuse) -> never {
+  match misuse {
+    :sent_while_busy => panic("the flash chip was misused: sent_while_busy")
+    :no_write_enable => panic("the flash chip was misused: no_write_enable")
+    :off_the_chip => panic("the flash chip was misused: off_the_chip")
+    :crossed_page => panic("the flash chip was misused: crossed_page")
+    :zero_to_one => panic("the flash chip was misused: zero_to_one")
+  }
 }
 
 // A real chip collects the bytes in a buffer of one page, whose position wraps around. So if there

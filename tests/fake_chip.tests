@@ -140,10 +140,6 @@ fn complaint_about(misuse: Misuse) -> Text {
   panic("a strict chip stops at a misuse")
 }
 
-test "a strict chip says that a program crossed a page" {
-  expect complaint_about(:crossed_page) == "the flash chip was misused: crossed_page"
-}
-
 test "a strict chip names every kind of misuse" {
   misuse = each(Misuse.all)
   expect complaint_about(misuse) == "the flash chip was misused: {misuse}"
