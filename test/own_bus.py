@@ -127,6 +127,22 @@ class LateChip(Chip):
         self.held = answer
 
 
+def kind_of(command):
+    return command if isinstance(command, str) else command[0]
+
+
+class SilentChip(Chip):
+    """Never replies to one kind of command."""
+
+    def __init__(self, kind):
+        super().__init__()
+        self.kind = kind
+
+    def reply(self, connection, answer):
+        if kind_of(self.commands[-1]) != self.kind:
+            connection.sendall(answer)
+
+
 def enabled(command):
     return ["write_enable", "status", command, "status", "status"]
 
@@ -135,6 +151,7 @@ class ReadmeBus(unittest.TestCase):
     @classmethod
     def setUpClass(cls):
         cls.over_tcp = build("over_tcp")
+        cls.interrupted = build("interrupted")
 
     def test_the_examples_pass_with_no_grants_for_the_package(self):
         run("stet", "test")
@@ -179,6 +196,10 @@ class ReadmeBus(unittest.TestCase):
             "status", "=> the flash bus failed: connection lost",
         ])
         self.assertEqual(chip.commands, ["status"])
+
+    def test_a_cancel_is_not_taken_for_a_lost_connection(self):
+        lines = SilentChip("status").run(self.interrupted, "--by", "cancel")
+        self.assertEqual(lines[0], "the flash call was canceled")
 
 
 class SimulatedBus(unittest.TestCase):

@@ -1,0 +1,44 @@
+// Writes and then erases through the README's bus, is interrupted after a second, and prints how
+// that ended. It then tries a read.
+import cli
+import net
+import settings
+import tasks
+import acme/flash { Bus, Fault, Flash, Geometry, Refusal }
+import ./programmer { Programmer }
+
+type Interruption = deadline | cancel
+
+data Options { programmer: settings.Peer, by: Interruption }
+
+Options is cli.Cli { by as "--by" }
+
+fn write_and_erase(edit chip: Flash) {
+  chip.write(0, [1])
+  chip.erase(0, 4096)
+}
+
+fn report(call: fn() fails Fault | Refusal) {
+  call() catch e {
+    Console.print("{e}")
+    return
+  }
+
+  Console.print("done")
+}
+
+fn main() -> u8 {
+  options = cli.read<Options>("interrupted") catch e { return cli.report(e) }
+  connection = net.connect(options.programmer.host, options.programmer.port)
+  var chip = Flash.new(Geometry { page_size: 256, sector_size: 4096, size: 65_536 })
+  with Bus = Programmer { connection } {
+    report(() => match options.by {
+      :deadline => tasks.limit_waits(1s, () => write_and_erase(edit chip))
+      :cancel => tasks.cancel_when(() => write_and_erase(edit chip), () => { _ = tasks.sleep(1s) })
+    })
+
+    report(() => { _ = chip.read(0, 1) })
+  }
+
+  0
+}
