@@ -197,9 +197,16 @@ class ReadmeBus(unittest.TestCase):
         ])
         self.assertEqual(chip.commands, ["status"])
 
-    def test_a_cancel_is_not_taken_for_a_lost_connection(self):
-        lines = SilentChip("status").run(self.interrupted, "--by", "cancel")
-        self.assertEqual(lines[0], "the flash call was canceled")
+    def test_an_interrupted_transfer_is_reported_as_that_and_nothing_more_is_sent(self):
+        faults = {"cancel": "the flash call was canceled", "deadline": "the flash bus timed out"}
+        for kind in ["status", "read", "write_enable", "program", "erase"]:
+            for interruption, fault in faults.items():
+                with self.subTest(kind=kind, by=interruption):
+                    chip = SilentChip(kind)
+                    lines = chip.run(self.interrupted, "--by", interruption)
+                    self.assertEqual(lines, [fault, "the flash bus failed: connection lost"])
+                    sent = [kind_of(command) for command in chip.commands]
+                    self.assertEqual(sent[sent.index(kind):], [kind])
 
 
 class SimulatedBus(unittest.TestCase):
