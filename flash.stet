@@ -13,7 +13,8 @@ pub data Status { is_busy: Bool, is_write_enabled: Bool }
 
 // The way to one chip. A provider sends each command as it's given, and returns without waiting for
 // the chip to finish it. It sets its own time limit on a transfer, and returns `:failed` with the
-// reason if one goes wrong. Commands have to reach the chip in order, even after a failure.
+// reason if one goes wrong, or `:canceled` if its caller's cancel or deadline interrupts it.
+// Commands have to reach the chip in order, even after a failure.
 //
 // No operation is `readonly`. A chip only answers when it's sent a command, and that word would
 // stop a provider from sending one, or from changing its own state.
