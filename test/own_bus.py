@@ -12,6 +12,7 @@ import subprocess
 import tempfile
 import unittest
 from concurrent.futures import ThreadPoolExecutor
+from contextlib import suppress
 from pathlib import Path
 
 package = Path.cwd()
@@ -143,6 +144,22 @@ class SilentChip(Chip):
             connection.sendall(answer)
 
 
+class NoisyChip(Chip):
+    """Adds a stray byte to its replies to one kind of command."""
+
+    def __init__(self, kind):
+        super().__init__()
+        self.kind = kind
+
+    def serve(self, listener):
+        # A program that takes the stray byte for a reply ends before it has had the real one.
+        with suppress(ConnectionError):
+            super().serve(listener)
+
+    def reply(self, connection, answer):
+        connection.sendall(answer + b"\0" if kind_of(self.commands[-1]) == self.kind else answer)
+
+
 def enabled(command):
     return ["write_enable", "status", command, "status", "status"]
 
@@ -207,6 +224,10 @@ class ReadmeBus(unittest.TestCase):
                     self.assertEqual(lines, [fault, "the flash bus failed: connection lost"])
                     sent = [kind_of(command) for command in chip.commands]
                     self.assertEqual(sent[sent.index(kind):], [kind])
+
+    def test_a_stray_byte_is_not_taken_for_data(self):
+        lines = NoisyChip("status").run(self.over_tcp)
+        self.assertEqual(lines[:3], ["status", "=> the flash bus failed: reply too long", "status"])
 
 
 class SimulatedBus(unittest.TestCase):
