@@ -45,6 +45,13 @@ def build(name):
     return project / "tmp" / name
 
 
+command_kinds = ["status", "read", "write_enable", "program", "erase"]
+
+
+def kind_of(command):
+    return command if isinstance(command, str) else command[0]
+
+
 class Chip:
     """A chip behind the README's programmer, which only answers when it's sent a command.
 
@@ -65,6 +72,11 @@ class Chip:
             lines = run(*command, "--programmer", f"127.0.0.1:{listener.getsockname()[1]}")
             served.result()
             return lines
+
+    def kinds_from(self, kind):
+        """Returns the kinds of the commands that came, from the first of this kind on."""
+        kinds = [kind_of(command) for command in self.commands]
+        return kinds[kinds.index(kind):]
 
     def serve(self, listener):
         connection, _ = listener.accept()
@@ -126,10 +138,6 @@ class LateChip(Chip):
     def reply(self, connection, answer):
         connection.sendall(self.held)
         self.held = answer
-
-
-def kind_of(command):
-    return command if isinstance(command, str) else command[0]
 
 
 class SilentChip(Chip):
@@ -216,18 +224,22 @@ class ReadmeBus(unittest.TestCase):
 
     def test_an_interrupted_transfer_is_reported_as_that_and_nothing_more_is_sent(self):
         faults = {"cancel": "the flash call was canceled", "deadline": "the flash bus timed out"}
-        for kind in ["status", "read", "write_enable", "program", "erase"]:
+        for kind in command_kinds:
             for interruption, fault in faults.items():
                 with self.subTest(kind=kind, by=interruption):
                     chip = SilentChip(kind)
                     lines = chip.run(self.interrupted, "--by", interruption)
                     self.assertEqual(lines, [fault, "the flash bus failed: connection lost"])
-                    sent = [kind_of(command) for command in chip.commands]
-                    self.assertEqual(sent[sent.index(kind):], [kind])
+                    self.assertEqual(chip.kinds_from(kind), [kind])
 
-    def test_a_stray_byte_is_not_taken_for_data(self):
-        lines = NoisyChip("status").run(self.over_tcp)
-        self.assertEqual(lines[:3], ["status", "=> the flash bus failed: reply too long", "status"])
+    def test_a_reply_that_is_too_long_is_a_bus_fault_and_nothing_more_is_sent(self):
+        for kind in command_kinds:
+            with self.subTest(kind):
+                chip = NoisyChip(kind)
+                lines = chip.run(self.over_tcp)
+                next_line = lines[lines.index(kind) + 1]
+                self.assertEqual(next_line, "=> the flash bus failed: reply too long")
+                self.assertEqual(chip.kinds_from(kind), [kind])
 
 
 class SimulatedBus(unittest.TestCase):
