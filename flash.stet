@@ -6,6 +6,9 @@ must not panic
 
 import ./geometry
 
+// The rules about commands are claimed on these three, so nothing else may reach the bus.
+claim never uses Bus except [Flash.read, Flash.write, Flash.erase]
+
 pub type Geometry = geometry.Geometry
 
 // The chip's status register. The write-enable latch clears when a program or an erase finishes.
