@@ -30,6 +30,19 @@ test "a read waits for a chip that was left busy" {
   expect chip.read(0, 1) == [7]
 }
 
+test "an empty range only waits for the chip to be idle" {
+  var chip = Flash.new(fake_geometry)
+  Bus.busy_for = 1ms
+  match each("read", "write", "erase") {
+    "read" => expect chip.read(0, 0) == []
+    "write" => chip.write(0, [])
+    else => chip.erase(0, 0)
+  }
+
+  expect not Bus.is_busy()
+  expect Bus.read never called and Bus.write_enable never called
+}
+
 test "a chip that stays busy is given up on at the limit" {
   var chip = Flash.new(fake_geometry, busy_limit: 10ms, poll_interval: 1ms)
   Bus.busy_for = 1h

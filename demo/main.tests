@@ -31,3 +31,10 @@ test "the logger doesn't misuse the chip" with flash, Console = FakeStdout.new()
   run_logger(edit chip)
   expect Bus.memory[..9] == concat(["new day;", [0xff]])
 }
+
+test "the logger runs on a fake of its own layout"
+    with flash, Bus = flash.FakeChip.new(layout), Console = FakeStdout.new() {
+  var chip = Flash.new(layout)
+  run_logger(edit chip)
+  expect Bus.memory == concat(["new day;", List.filled(layout.size - 8, u8(0xff))])
+}
