@@ -49,7 +49,8 @@ pub type Fault =
   | canceled
   | still_busy(Duration)
   | not_enabled  // The latch wasn't set by a write-enable, as happens when there's no chip.
-  | ignored      // The latch was still set after a program or an erase, so the chip hadn't run it.
+  | ignored  // The latch was still set after a program or an erase, so the chip hadn't run it.
+  | not_stored(Size)  // The first address that was wrong when it was read back.
 
 Refusal is Shown {
   fn text(self) -> Text {
@@ -71,6 +72,7 @@ Fault is Shown {
       :still_busy(limit) => "the flash chip was still busy after its busy_limit of {limit}"
       :not_enabled => "the flash chip didn't accept a write-enable"
       :ignored => "the flash chip ignored a program or an erase, and may be write-protected"
+      :not_stored(address) => "the flash chip holds the wrong byte at address {address}"
     }
   }
 }
@@ -573,6 +575,7 @@ spec fn has_happened(fault: Fault) -> Bool {
       and was_last_seen_idle()
       and was_last_seen_enabled()
       and 0 < operation_count() == Bus.write_enable.calls.size
+    :not_stored(_) => false
   }
 }
 

@@ -16,4 +16,5 @@ test "each fault has its own message" {
   expect "{Fault.not_enabled}" == "the flash chip didn't accept a write-enable"
   expect "{Fault.ignored}"
     == "the flash chip ignored a program or an erase, and may be write-protected"
+  expect "{Fault.not_stored(256)}" == "the flash chip holds the wrong byte at address 256"
 }
