@@ -185,6 +185,10 @@ pub fn Flash.write(edit self, address: Int, bytes: [u8]) fails Fault | Refusal u
     every Bus.program returned reply { reply is :done }
   }
 
+  // The write only goes on, or succeeds, once each piece so far has been read back as it was sent.
+  claim before Bus.write_enable { programs_were_read_back() }
+  claim if succeeds { programs_were_read_back() }
+
   // Nothing is programmed until all of the range has been read, and none of it needs an erase.
   claim before Bus.program { bytes_read() == bytes.size }
   claim before Bus.read(at, count) { is_next_read(old @geometry, address, bytes.size, at, count) }
@@ -297,6 +301,13 @@ pub fn Flash.erase(edit self, address: Int, size: Int) fails Fault | Refusal use
   claim if succeeds {
     every Bus.erase returned reply { reply is :done }
   }
+
+  // The erase only goes on, or succeeds, once each sector so far has been read back as all 0xff.
+  claim before Bus.write_enable {
+    bytes_read() == Bus.erase.calls.size * old @geometry.sector_size and has_read_only_erased()
+  }
+
+  claim if succeeds { bytes_read() == size and has_read_only_erased() }
 
   // An erase is refused only for a reason, and then it has changed nothing.
   claim (fails Refusal(_))
@@ -499,6 +510,19 @@ spec fn programs_have_finished() -> Bool {
 
 spec fn erases_have_finished() -> Bool {
   was_last_seen_idle() and after Bus.erase returned _ { Bus.status called }
+}
+
+// After each program, a read of the same place gave the same bytes.
+spec fn programs_were_read_back() -> Bool {
+  after Bus.program(at, piece) returned _ {
+    any Bus.read(from, _) returned :ok(stored) { from == at and stored == piece }
+  }
+}
+
+spec fn has_read_only_erased() -> Bool {
+  every Bus.read returned reply {
+    reply is :ok(stored) and every byte in stored { byte == 0xff }
+  }
 }
 
 spec fn programmed_size() -> Int { Bus.program.calls.sum(call => call.args.bytes.size) }

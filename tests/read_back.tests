@@ -1,5 +1,5 @@
 // The chip resets or wears out, and its status shows nothing wrong.
-import flash { Bus, Fault, Flash, fake_geometry }
+import flash { Bus, FakeChip, Fault, Flash, Geometry, Refusal, fake_geometry }
 
 with flash
 
@@ -87,5 +87,93 @@ test "an erase fails at a stuck bit in the last byte of its sector" {
   var chip = Flash.new(fake_geometry)
   with Bus = Flaws { stuck_bits: [StuckBit { address: 4095, is_one: false }] } {
     expect chip.erase(0, 4096) fails Fault.not_stored(4095)
+  }
+}
+
+// The chips are tiny, so that the flaws often land in the range, and at the edges of its pieces.
+type Count = Int where 1 <= it <= 3
+type Place = Int where 0 <= it <= 26
+type Bit = Int where 0 <= it <= 7
+type Turn = Int where 1 <= it <= 6
+type ShortBytes = List<u8> where it.size <= 12
+
+type Flaw = reset(Turn) | stuck(Place, Bit, Bool)
+type FewFlaws = List<Flaw> where it.size <= 3
+
+fn small_geometry(page_size: Count, pages: Count) -> Geometry {
+  Geometry { page_size, sector_size: page_size * pages, size: page_size * pages * 3 }
+}
+
+fn flaws_of(drawn: [Flaw], geometry: Geometry) -> Flaws {
+  var flaws = Flaws {}
+  for flaw in drawn {
+    match flaw {
+      :reset(turn) => flaws.resets.push(turn)
+      :stuck(place, bit, is_one) => {
+        flaws.stuck_bits.push(StuckBit { address: place % geometry.size, mask: 1 << bit, is_one })
+      }
+    }
+  }
+
+  flaws
+}
+
+// Returns the address that the call says is wrong, or none if it succeeds.
+fn reported_by(call: fn() fails Fault | Refusal) -> Size? {
+  call() catch Fault.not_stored(address) { return address }
+  none
+}
+
+fn first_wrong(memory: [u8], address: Size, wanted: [u8]) -> Size? {
+  for index, byte in wanted {
+    if memory[address + index] != byte { return address + index }
+  }
+
+  none
+}
+
+test "a write succeeds just if the chip holds its bytes, and else names the first that's wrong" (
+  page_size: Count,
+  pages: Count,
+  place: Place,
+  drawn_bytes: ShortBytes,
+  drawn_flaws: FewFlaws,
+) {
+  geometry = small_geometry(page_size, pages)
+  address = place % geometry.size
+  var bytes = copy drawn_bytes.first_items(geometry.size - address)
+  var flaws = flaws_of(drawn_flaws, geometry)
+  var chip = Flash.new(geometry)
+  with Bus = FakeChip.new(geometry) {
+    // A one over a bit that's stuck at zero would be refused, before anything is programmed.
+    stick(flaws.stuck_bits)
+    for index in 0..bytes.size { bytes[index] &= Bus.memory[address + index] }
+
+    reported = with Bus = edit flaws { reported_by(() => chip.write(address, bytes)) }
+    expect reported == first_wrong(Bus.memory, address, bytes)
+    expect if reported is some(wrong) { Bus.program.calls.all(call => call.args.address <= wrong) }
+  }
+}
+
+test "an erase succeeds just if its range is 0xff, and else names the first byte that isn't" (
+  page_size: Count,
+  pages: Count,
+  first: Count,
+  last: Count,
+  stored: List<(Place, u8)>,
+  drawn_flaws: FewFlaws,
+) {
+  geometry = small_geometry(page_size, pages)
+  address = (min(first, last) - 1) * geometry.sector_size
+  size = max(first, last) * geometry.sector_size - address
+  var chip = Flash.new(geometry, poll_interval: 20ms)
+  with Bus = FakeChip.new(geometry) {
+    for (place, byte) in stored { Bus.memory[place % geometry.size] = byte }
+    reported = with Bus = flaws_of(drawn_flaws, geometry) {
+      reported_by(() => chip.erase(address, size))
+    }
+
+    expect reported == first_wrong(Bus.memory, address, List.filled(size, u8(0xff)))
+    expect if reported is some(wrong) { Bus.erase.calls.all(call => call.args.address <= wrong) }
   }
 }
