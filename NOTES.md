@@ -1,7 +1,6 @@
 # Notes
 
 ## Open questions
-- **Should a write or an erase read its range back?** SPEC.md doesn't ask for it, so the driver goes by the status alone. But a chip that resets during a call looks idle with its latch clear, as a finished one does, and so does one whose program was dropped because a second driver got in first. The call then succeeds with bytes missing. Reading back would make that a `Fault`, and catch worn cells too, for one more read of each page.
 - **Should `busy_limit` be time on the clock?** It counts only the pauses, since the package has no clock. With the defaults, a stuck chip is asked 50,001 times, which took 86s on a bus with 1ms of delay. The alternatives are pauses that grow, or a clock in the `Bus` port.
 - **How is the chip read?** SPEC.md lists four commands, and none of them returns data. But a driver can't tell that a write needs a zero bit to become one without seeing what's there, and a log that can't be read is of no use. So the bus has a `read` too, which waits for a busy chip as the other commands do.
 - **Does "unless its sector was erased first" let through any write to a sector that was once erased?** We take it that it doesn't. What counts is what the bytes hold now, since anything else would store the wrong data. The driver never erases by itself.
@@ -11,10 +10,10 @@
 1. The pieces of my write join back into the bytes that I gave, at the address that I gave.
 2. No piece crosses a page boundary.
 3. Every program or erase follows a write-enable that was sent after the previous operation finished.
-4. Nothing but a status read is sent while the chip is busy.
+4. Nothing but a status read is sent while the chip is busy, and that includes reading back.
 5. A write that needs a zero bit to become one is refused, and a refused call changes nothing.
 6. No byte outside the range that I named is programmed or erased.
-7. I'm told that a write or an erase worked only once the chip has finished all of it. The driver takes the chip's status for that, which a reset can fool (see the first question).
+7. I'm told that a write or an erase worked only if every byte of my range was read back as it should be, after the chip had finished with it.
 8. I can connect the driver to a chip that only answers when it's sent something. My bus may send, receive, wait and update its own state in every operation.
 9. The package needs no grants of its own. Only my bus touches the connection.
 
@@ -25,8 +24,9 @@
 - An empty range is accepted anywhere from address 0 to the chip's size, though an erase's still has to be on a sector boundary. It only waits for the chip to be idle.
 - A call stops at its first fault, and the driver retries nothing.
 - A pause is never shortened, so the last one of a wait may pass `busy_limit`. With a limit of zero or less, a busy chip is asked once.
-- If the latch isn't set after a write-enable, the call fails with `not_enabled`. If it's still set after a program or an erase, the call fails with `ignored`.
+- If the latch isn't set after a write-enable, the call fails with `not_enabled`. If it's still set after a program or an erase, the call fails with `ignored`. Nothing is read back after either.
+- Only the bytes count in reading back, so a dropped command that would have changed nothing isn't a fault. Reading back can't be turned off.
 - A fault can leave the latch set, since the chip has no command that clears it.
 - No transfer is longer than a page, reads included.
-- A missing chip whose data line reads as zeros isn't noticed by a read, which returns zeros. A write of anything else is then refused as `needs_erase`, and the erase fails with `not_enabled`.
+- On a missing chip whose data line is low, a write of anything but zeros is refused as `needs_erase`. A write of zeros, or an erase, fails with `not_enabled`.
 - The fake shows its latch as set whenever it's busy, and as clear once that ends, even if a test starts or ends the operation by setting `busy_for`.

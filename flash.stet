@@ -148,8 +148,8 @@ pub fn Flash.read(edit self, address: Int, size: Int) -> List<u8> fails Fault | 
   bytes
 }
 
-// Stores `bytes` at `address`, a page at a time, and returns once the chip has finished. It never
-// erases, and is refused if any bit would have to go from zero to one.
+// Stores `bytes` at `address`, a page at a time, and reads each piece back once the chip has
+// finished it. It never erases, and is refused if any bit would have to go from zero to one.
 pub fn Flash.write(edit self, address: Int, bytes: [u8]) fails Fault | Refusal uses Bus {
   // Only the status is read while the chip may be busy.
   claim before Bus.read { programs_have_finished() }
@@ -159,6 +159,7 @@ pub fn Flash.write(edit self, address: Int, bytes: [u8]) fails Fault | Refusal u
   claim never uses Bus.erase
 
   // A chip that ignored a program is idle too, so the latch has to be seen to clear after each.
+  claim before Bus.read { Bus.program never called or was_last_seen_disabled() }
   claim before Bus.write_enable { Bus.program never called or was_last_seen_disabled() }
   claim if succeeds { Bus.program never called or was_last_seen_disabled() }
 
@@ -189,9 +190,27 @@ pub fn Flash.write(edit self, address: Int, bytes: [u8]) fails Fault | Refusal u
   claim before Bus.write_enable { programs_were_read_back() }
   claim if succeeds { programs_were_read_back() }
 
+  // The range is read once in order, and from then on each piece is read once, after its program.
+  claim before Bus.read(at, count) {
+    if Bus.program never called {
+      is_next_read(old @geometry, address, bytes.size, at, count)
+    } else {
+      was_last_programmed(at, count) and bytes_read() + count == bytes.size + programmed_size()
+    }
+  }
+
+  // The address that's named is the first of its piece that was read back wrong.
+  claim if fails Fault.not_stored(wrong) {
+    last Bus.read(at, count) returned :ok(stored)
+      and was_last_programmed(at, count)
+      and bytes_read() == bytes.size + programmed_size()
+      and address <= at <= wrong < min(at + stored.size, address + bytes.size)
+      and stored[wrong - at] != bytes[wrong - address]
+      and stored[..wrong - at] == bytes[at - address..wrong - address]
+  }
+
   // Nothing is programmed until all of the range has been read, and none of it needs an erase.
-  claim before Bus.program { bytes_read() == bytes.size }
-  claim before Bus.read(at, count) { is_next_read(old @geometry, address, bytes.size, at, count) }
+  claim before Bus.program { bytes_read() == bytes.size + programmed_size() }
   claim before Bus.program {
     every Bus.read(at, size) returned reply {
       reply is :ok(stored)
@@ -235,7 +254,7 @@ pub fn Flash.write(edit self, address: Int, bytes: [u8]) fails Fault | Refusal u
   claim before Bus.read { bus_has_worked() }
   claim before Bus.write_enable { bus_has_worked() }
   claim before Bus.program { bus_has_worked() }
-  claim before Bus.read { Bus.write_enable never called }
+  claim before Bus.read { Bus.write_enable.calls.size == Bus.program.calls.size }
   claim before Bus.status { Bus.status.calls.size + 1 == status_reads_due() }
   claim before Bus.pause { was_last_seen_busy() }
   claim bus_has_worked() or fails Fault(_)
@@ -255,28 +274,33 @@ pub fn Flash.write(edit self, address: Int, bytes: [u8]) fails Fault | Refusal u
 
   var done = 0
   while done < bytes.size {
-    // The claims on where each piece starts, and on the status reads, rest on these.
-    invariant done == programmed_size()
+    // The claims on where each piece starts, and on the reads, rest on these.
+    invariant done == programmed_size() and bytes_read() == bytes.size + done
     invariant Bus.status.calls.size == status_reads_due()
 
     size = @geometry.piece_size(address + done, bytes.size - done)
+    piece = bytes[done..done + size]
     enable_writing(@polling)
-    send_program(address + done, bytes[done..done + size])
+    send_program(address + done, piece)
     wait_until_finished(@polling)
+    check_programmed(@geometry, address + done, piece)
     done += size
   }
 }
 
-// Sets the `size` bytes that start at `address` to 0xff, and returns once the chip has finished.
-// They have to be whole sectors, since rounding the range would erase its neighbors.
+// Sets the `size` bytes that start at `address` to 0xff, and reads each sector back once the chip
+// has finished it. They have to be whole sectors, since rounding the range would erase its
+// neighbors.
 pub fn Flash.erase(edit self, address: Int, size: Int) fails Fault | Refusal uses Bus {
   // Only the status is read while the chip may be busy.
+  claim before Bus.read { erases_have_finished() }
   claim before Bus.write_enable { erases_have_finished() }
   claim before Bus.erase { erases_have_finished() }
   claim if succeeds { erases_have_finished() }
-  claim never uses Bus except [Bus.write_enable, Bus.erase, Bus.status, Bus.pause]
+  claim never uses Bus except [Bus.write_enable, Bus.erase, Bus.status, Bus.read, Bus.pause]
 
   // A chip that ignored an erase is idle too, so the latch has to be seen to clear after each.
+  claim before Bus.read { was_last_seen_disabled() }
   claim before Bus.write_enable { Bus.erase never called or was_last_seen_disabled() }
   claim if succeeds { Bus.erase never called or was_last_seen_disabled() }
 
@@ -309,6 +333,21 @@ pub fn Flash.erase(edit self, address: Int, size: Int) fails Fault | Refusal use
 
   claim if succeeds { bytes_read() == size and has_read_only_erased() }
 
+  // The range is read in order, a page at most at a time, and each sector only after its erase.
+  claim before Bus.read(at, count) {
+    is_next_read(old @geometry, address, size, at, count)
+      and at + count <= address + Bus.erase.calls.size * old @geometry.sector_size
+  }
+
+  // The first byte that isn't 0xff ends the reading, and is the one that's named.
+  claim before Bus.read { has_read_only_erased() }
+  claim if fails Fault.not_stored(wrong) {
+    last Bus.read(at, _) returned :ok(stored)
+      and at <= wrong < at + stored.size
+      and stored[wrong - at] != 0xff
+      and every index in 0..wrong - at { stored[index] == 0xff }
+  }
+
   // An erase is refused only for a reason, and then it has changed nothing.
   claim (fails Refusal(_))
     == not (@geometry.holds(address, size)
@@ -321,8 +360,10 @@ pub fn Flash.erase(edit self, address: Int, size: Int) fails Fault | Refusal use
   // The call stops at its first fault, and reports that one.
   claim before Bus.status { bus_has_worked() }
   claim before Bus.pause { bus_has_worked() }
+  claim before Bus.read { bus_has_worked() }
   claim before Bus.write_enable { bus_has_worked() }
   claim before Bus.erase { bus_has_worked() }
+  claim before Bus.read { Bus.write_enable.calls.size == Bus.erase.calls.size }
   claim before Bus.status { Bus.status.calls.size + 1 == status_reads_due() }
   claim before Bus.pause { was_last_seen_busy() }
   claim bus_has_worked() or fails Fault(_)
@@ -347,6 +388,7 @@ pub fn Flash.erase(edit self, address: Int, size: Int) fails Fault | Refusal use
     enable_writing(@polling)
     send_erase(at)
     wait_until_finished(@polling)
+    check_erased(@geometry, at)
     at += sector_size
   }
 }
@@ -388,6 +430,30 @@ fn find_conflict(stored: [u8], wanted: [u8]) -> Size? {
   }
 
   none
+}
+
+// The status can't show that the work was done. It's the same after a reset, or with a worn cell.
+fn check_programmed(layout: Geometry, address: Size, piece: [u8]) {
+  require layout.holds(address, piece.size)
+
+  stored = read_piece(address, piece.size)
+  for index, byte in piece {
+    if stored[index] != byte { fail Fault.not_stored(address + index) }
+  }
+}
+
+fn check_erased(layout: Geometry, sector: Size) {
+  require layout.holds(sector, layout.sector_size)
+
+  var done = 0
+  while done < layout.sector_size {
+    size = layout.piece_size(sector + done, layout.sector_size - done)
+    if read_piece(sector + done, size).find_where(byte => byte != 0xff) is some(index) {
+      fail Fault.not_stored(sector + done + index)
+    }
+
+    done += size
+  }
 }
 
 // A chip drops a program or an erase silently if its latch isn't set, so this checks that it is.
@@ -519,6 +585,10 @@ spec fn programs_were_read_back() -> Bool {
   }
 }
 
+spec fn was_last_programmed(at: Int, count: Int) -> Bool {
+  last Bus.program(from, piece) returned :done and from == at and piece.size == count
+}
+
 spec fn has_read_only_erased() -> Bool {
   every Bus.read returned reply {
     reply is :ok(stored) and every byte in stored { byte == 0xff }
@@ -599,7 +669,7 @@ spec fn has_happened(fault: Fault) -> Bool {
       and was_last_seen_idle()
       and was_last_seen_enabled()
       and 0 < operation_count() == Bus.write_enable.calls.size
-    :not_stored(_) => false
+    :not_stored(_) => has_fresh_status() and operation_count() > 0
   }
 }
 

@@ -137,14 +137,14 @@ test "a write-enable that the chip missed is noticed" {
   var chip = Flash.new(fake_geometry)
   Bus.write_enable.answer_next(:done)
   expect chip.erase(0, 4096) fails Fault.not_enabled
-  expect Bus.erase never called
+  expect Bus.erase never called and Bus.read never called
 }
 
 test "an erase that the chip ignored is noticed" {
   var chip = Flash.new(fake_geometry)
   Bus.erase.answer_next(:done)
   expect chip.erase(0, 8192) fails Fault.ignored
-  expect Bus.erase.calls.size == 1
+  expect Bus.erase.calls.size == 1 and Bus.read never called
 }
 
 fn counting_bytes(size: Size) -> List<u8> { List.filled_by(size, index => u8(index % 251)) }
@@ -208,4 +208,5 @@ test "a program that the chip ignored is noticed" {
   Bus.program.answer_next(:done)
   expect chip.write(255, [1, 2]) fails Fault.ignored
   expect Bus.program.calls.size == 1
+  expect after Bus.program returned _ { Bus.read never called }
 }

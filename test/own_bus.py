@@ -189,8 +189,8 @@ class ReadmeBus(unittest.TestCase):
         reads = ["status", ("read", 250, 6), ("read", 256, 6)]
         self.assertEqual(chip.commands, [
             *reads,
-            *enabled(("program", 250, b"hello,")),
-            *enabled(("program", 256, b" flash")),
+            *enabled(("program", 250, b"hello,")), ("read", 250, 6),
+            *enabled(("program", 256, b" flash")), ("read", 256, 6),
             *reads,
         ])
 
@@ -199,11 +199,11 @@ class ReadmeBus(unittest.TestCase):
         chip.run("stet", "run", "--")
         self.assertEqual(chip.run(self.over_tcp), [
             "status", "read", "=> the sector of flash address 256 has to be erased first",
-            "status", *enabled("erase"), "=> done",
+            "status", *enabled("erase"), *["read"] * 16, "=> done",
         ])
         self.assertEqual(chip.commands, [
             "status", ("read", 256, 1),
-            "status", *enabled(("erase", 0)),
+            "status", *enabled(("erase", 0)), *[("read", at, 256) for at in range(0, 4096, 256)],
         ])
 
     def test_a_lost_connection_is_a_bus_fault_and_nothing_more_is_sent(self):

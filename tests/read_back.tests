@@ -45,6 +45,65 @@ fn stick(bits: [StuckBit]) {
   }
 }
 
+// The calls so far in order, leaving out status reads and pauses.
+fn commands() -> List<Text> {
+  var calls = List<(Int, Text)>()
+  for call in Bus.write_enable.calls { calls.push((call.start_index, "write-enable")) }
+  for call in Bus.erase.calls { calls.push((call.start_index, "erase {call.args.address}")) }
+  for call in Bus.read.calls {
+    calls.push((call.start_index, "read {call.args.size} at {call.args.address}"))
+  }
+
+  for call in Bus.program.calls {
+    calls.push((call.start_index, "program {call.args.bytes.size} at {call.args.address}"))
+  }
+
+  calls.sorted_by(call => call.0).map(call => call.1)
+}
+
+test "each piece of a write is read back before the next write-enable" {
+  var chip = Flash.new(fake_geometry)
+  chip.write(250, "hello, flash")
+  expect commands() == [
+    "read 6 at 250", "read 6 at 256",
+    "write-enable", "program 6 at 250", "read 6 at 250",
+    "write-enable", "program 6 at 256", "read 6 at 256",
+  ]
+}
+
+test "each erased sector is read back, a page at a time, before the next write-enable" {
+  var chip = Flash.new(Geometry { page_size: 2, sector_size: 4, size: 16 })
+  with Bus = FakeChip.new(chip.geometry) { chip.erase(4, 8) }
+  expect commands() == [
+    "write-enable", "erase 4", "read 2 at 4", "read 2 at 6",
+    "write-enable", "erase 8", "read 2 at 8", "read 2 at 10",
+  ]
+}
+
+test "a write's read-back that the bus fails is a bus fault, and nothing more is sent" {
+  var chip = Flash.new(fake_geometry)
+  for _ in 0..2 { Bus.read.answer_next(:ok(List.filled(6, u8(0xff)))) }
+  Bus.read.answer_next(:failed("cut"))
+  expect chip.write(250, "hello, flash") fails Fault.bus_failed("cut")
+  expect commands()
+    == ["read 6 at 250", "read 6 at 256", "write-enable", "program 6 at 250", "read 6 at 250"]
+  expect after Bus.read returned :failed(_) { Bus.status never called and Bus.pause never called }
+}
+
+test "an erase's read-back fails as any other read does" {
+  var chip = Flash.new(fake_geometry)
+  (reply, fault): (Bus.read, Fault) = each(
+    (:failed("cut"), :bus_failed("cut")),
+    (:ok([0xff]), :bad_reply),
+    (:malformed, :bad_reply),
+    (:timed_out, :timed_out),
+    (:canceled, :canceled),
+  )
+  Bus.read.answer_next(reply)
+  expect chip.erase(0, 8192) fails Fault(found) and found == fault
+  expect commands() == ["write-enable", "erase 0", "read 256 at 0"]
+}
+
 test "a write that loses a program to a reset fails there, and can be repeated" {
   var chip = Flash.new(fake_geometry)
   zeros = List.filled(300, u8(0))
