@@ -469,13 +469,15 @@ fn wait_until_finished(polling: Polling) {
 // Polls until the chip isn't busy, and returns that status. Each call of the driver begins with
 // this, since a restart or a fault may have left an operation running.
 fn wait_until_idle(polling: Polling) -> Status {
-  // It gives up once its pauses add up to the limit, and no sooner.
+  // The pauses grow with the wait, so a long one takes few status reads.
   claim before Bus.pause(time) {
-    time == polling.interval and time_paused(polling) < polling.busy_limit.micros()
+    time.micros() == max(polling.interval.micros(), time_paused() / 8)
   }
 
+  // It gives up once its pauses add up to the limit, and no sooner.
+  claim before Bus.pause { time_paused() < polling.busy_limit.micros() }
   claim if fails Fault.still_busy(limit) {
-    limit == polling.busy_limit and time_paused(polling) >= limit.micros()
+    limit == polling.busy_limit and time_paused() >= limit.micros()
   }
 
   var time_left = polling.busy_limit
@@ -678,4 +680,5 @@ spec fn has_fresh_status() -> Bool {
   bus_has_worked() and Bus.status.calls.size == status_reads_due()
 }
 
-spec fn time_paused(polling: Polling) -> Int { Bus.pause.calls.size * polling.interval.micros() }
+// In microseconds.
+spec fn time_paused() -> Int { Bus.pause.calls.sum(call => call.args.time.micros()) }

@@ -1,5 +1,5 @@
 // How often a busy chip is asked for its status.
-import flash { Bus, FakeChip, Fault, Flash, Geometry, fake_geometry }
+import flash { Bus, FakeChip, Fault, Flash, Geometry, PollInterval, Status, fake_geometry }
 
 with flash
 
@@ -40,4 +40,47 @@ test "all of a 16 MiB chip can be erased with the default times" {
     chip.erase(0, geometry.size)
     expect Bus.memory.all(byte => byte == 0xff)
   }
+}
+
+// A chip that never finishes, however long the pauses are. Its bus fails if it's asked too often.
+type Stuck { reads_left: Int }
+
+Stuck is Bus {
+  fn status(edit self) -> Bus.status {
+    if @reads_left == 0 { return :failed("asked too often") }
+    @reads_left -= 1
+    :ok(Status { is_busy: true, is_write_enabled: true })
+  }
+
+  forward write_enable, program, erase, read, pause
+}
+
+// Twice as long a wait may cost only eight more status reads, and a wait may pass its limit only by
+// an eighth or by one interval.
+fn expect_sparing_wait(limit: Duration, interval: PollInterval) {
+  var most_reads = 9, covered = interval * 8
+  while covered < limit {
+    most_reads += 8
+    covered *= 2
+  }
+
+  var chip = Flash.new(fake_geometry, busy_limit: limit, poll_interval: interval)
+  with Bus = Stuck { reads_left: most_reads } {
+    expect chip.read(0, 1) fails Fault.still_busy(limit)
+  }
+
+  total = pauses().sum(time => time.micros())
+  expect limit.micros() <= total <= max(limit.micros(), 0) + max(interval, limit / 8).micros()
+}
+
+test "a stuck chip is asked sparingly, and given up on soon after the limit" (
+  limit: Duration,
+  interval: PollInterval,
+) {
+  expect_sparing_wait(limit, interval)
+}
+
+test "a wait ends even at the longest limit" {
+  longest = Duration.from_ms(Int.max_value())
+  expect_sparing_wait(longest, each(1us, 100us, longest - 1us, longest))
 }
