@@ -1,7 +1,6 @@
 # Notes
 
 ## Open questions
-- **Should `busy_limit` be time on the clock?** It counts only the pauses, since the package has no clock. With the defaults, a stuck chip is asked 50,001 times, which took 86s on a bus with 1ms of delay. The alternatives are pauses that grow, or a clock in the `Bus` port.
 - **How is the chip read?** SPEC.md lists four commands, and none of them returns data. But a driver can't tell that a write needs a zero bit to become one without seeing what's there, and a log that can't be read is of no use. So the bus has a `read` too, which waits for a busy chip as the other commands do.
 - **Does "unless its sector was erased first" let through any write to a sector that was once erased?** We take it that it doesn't. What counts is what the bytes hold now, since anything else would store the wrong data. The driver never erases by itself.
 - **What are the chip's sizes, times and opcodes?** SPEC.md gives none. The caller gives the sizes, and the bus's provider turns each command into bytes on the wire.
@@ -16,6 +15,7 @@
 7. I'm told that a write or an erase worked only if every byte of my range was read back as it should be, after the chip had finished with it.
 8. I can connect the driver to a chip that only answers when it's sent something. My bus may send, receive, wait and update its own state in every operation.
 9. The package needs no grants of its own. Only my bus touches the connection.
+10. A wait never gives up before its pauses add up to `busy_limit`.
 
 ## Other rules
 - A write may go over stored bytes without an erase if it only turns ones to zeros, or changes nothing.
@@ -23,6 +23,7 @@
 - An erase of part of a sector is refused, and never rounded up.
 - An empty range is accepted anywhere from address 0 to the chip's size, though an erase's still has to be on a sector boundary. It only waits for the chip to be idle.
 - A call stops at its first fault, and the driver retries nothing.
+- Every wait starts afresh, so its first pause is `poll_interval`.
 - A pause is never shortened, so the last one of a wait may pass `busy_limit`. With a limit of zero or less, a busy chip is asked once.
 - If the latch isn't set after a write-enable, the call fails with `not_enabled`. If it's still set after a program or an erase, the call fails with `ignored`. Nothing is read back after either.
 - Only the bytes count in reading back, so a dropped command that would have changed nothing isn't a fault. Reading back can't be turned off.

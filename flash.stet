@@ -85,8 +85,9 @@ pub unique type Flash { pub readonly geometry: Geometry, polling: Polling }
 
 type Polling { busy_limit: Duration, interval: PollInterval }
 
-// The driver pauses for `poll_interval` between status reads, and gives up on a busy chip once the
-// pauses of one wait add up to `busy_limit`.
+// Between status reads, the driver pauses for `poll_interval`, or for an eighth of what that wait
+// has paused so far if that's longer. It gives up on a busy chip once the pauses of one wait add up
+// to `busy_limit`.
 pub fn Flash.new(
   geometry: Geometry,
   busy_limit: Duration = 5s,
@@ -480,16 +481,20 @@ fn wait_until_idle(polling: Polling) -> Status {
     limit == polling.busy_limit and time_paused() >= limit.micros()
   }
 
-  var time_left = polling.busy_limit
+  var paused = 0s
   loop {
     // The callers' counts of status reads rest on this.
     invariant Bus.status.calls.size == Bus.pause.calls.size
 
+    // A sum of Durations stops at the longest one, which no limit is above.
+    invariant paused.micros() == min(time_paused(), 1 << 60)
+
     status = read_status()
     if not status.is_busy { return status }
-    if time_left <= 0s { fail Fault.still_busy(polling.busy_limit) }
-    pause(polling.interval)
-    time_left -= polling.interval
+    if paused >= polling.busy_limit { fail Fault.still_busy(polling.busy_limit) }
+    time = max(polling.interval, paused / 8)
+    pause(time)
+    paused += time
   }
 }
 

@@ -47,7 +47,7 @@ test "a chip that stays busy is given up on at the limit" {
   var chip = Flash.new(fake_geometry, busy_limit: 10ms, poll_interval: 1ms)
   Bus.busy_for = 1h
   expect chip.read(0, 1) fails Fault.still_busy(10ms)
-  expect Bus.pause.calls.map(call => call.args.time) == List.filled(10, 1ms)
+  expect Bus.pause.calls.map(call => call.args.time) == List.filled(9, 1ms) + [1125us]
   expect Bus.read never called
 }
 
@@ -57,7 +57,7 @@ test "a chip that finishes just at the limit isn't given up on" {
   expect chip.read(0, 1) succeeds
 }
 
-test "by default, a busy chip is polled every 100us for 5s" {
+test "by default, the first pause is 100us and the limit is 5s" {
   var chip = Flash.new(fake_geometry)
   Bus.busy_for = 100us
   _ = chip.read(0, 1)
