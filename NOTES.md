@@ -1,9 +1,7 @@
 # Notes
 
 ## Open questions
-- **How is the chip read?** SPEC.md lists four commands, and none of them returns data. But a driver can't tell that a write needs a zero bit to become one without seeing what's there, and a log that can't be read is of no use. So the bus has a `read` too, which waits for a busy chip as the other commands do.
-- **Does "unless its sector was erased first" let through any write to a sector that was once erased?** We take it that it doesn't. What counts is what the bytes hold now, since anything else would store the wrong data. The driver never erases by itself.
-- **What are the chip's sizes, times and opcodes?** SPEC.md gives none. The caller gives the sizes, and the bus's provider turns each command into bytes on the wire.
+None.
 
 ## Rules that always hold
 1. The pieces of my write join back into the bytes that I gave, at the address that I gave.
@@ -18,7 +16,7 @@
 10. A wait never gives up before its pauses add up to `busy_limit`.
 
 ## Other rules
-- A write may go over stored bytes without an erase if it only turns ones to zeros, or changes nothing.
+- A write is judged by what the bytes hold now, and not by whether their sector was once erased. It may go over stored bytes without an erase if it only turns ones to zeros, or changes nothing.
 - `needs_erase` holds the first address that's in the way. Later sectors of the range may need erasing too.
 - An erase of part of a sector is refused, and never rounded up.
 - An empty range is accepted anywhere from address 0 to the chip's size, though an erase's still has to be on a sector boundary. It only waits for the chip to be idle.
