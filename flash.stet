@@ -386,6 +386,10 @@ pub fn Flash.erase(edit self, address: Int, size: Int) fails Fault | Refusal use
     invariant at <= address + size and at % sector_size == 0
     invariant at == address + Bus.erase.calls.size * sector_size
 
+    // The claims on reading back, and on which fault is reported, rest on these.
+    invariant bytes_read() == at - address and has_read_only_erased()
+    invariant Bus.status.calls.size == status_reads_due()
+
     enable_writing(@polling)
     send_erase(at)
     wait_until_finished(@polling)
@@ -448,6 +452,9 @@ fn check_erased(layout: Geometry, sector: Size) {
 
   var done = 0
   while done < layout.sector_size {
+    // The claims of `erase` about its reads rest on this.
+    invariant done == bytes_read() and done <= layout.sector_size and has_read_only_erased()
+
     size = layout.piece_size(sector + done, layout.sector_size - done)
     if read_piece(sector + done, size).find_where(byte => byte != 0xff) is some(index) {
       fail Fault.not_stored(sector + done + index)
