@@ -9,17 +9,20 @@ None.
 3. Every program or erase follows a write-enable that was sent after the previous operation finished.
 4. Nothing but a status read is sent while the chip is busy, and that includes reading back.
 5. A write that needs a zero bit to become one is refused, and a refused call changes nothing.
-6. No byte outside the range that I named is programmed or erased.
-7. I'm told that a write or an erase worked only if every byte of my range was read back as it should be, after the chip had finished with it.
+6. A write or an erase programs or erases no byte outside the range that I named. After an update, every other byte outside the spare has the value that it had.
+7. I'm told that a write or an erase worked only if every byte of my range was read back as it should be, after the chip had finished with it. An update or a recovery reads back all that it programs or erases, in the spare too.
 8. I can connect the driver to a chip that only answers when it's sent something. My bus may send, receive, wait and update its own state in every operation.
 9. The package needs no grants of its own. Only my bus touches the connection.
 10. A wait never gives up before its pauses add up to `busy_limit`.
+11. Wherever an update or a recovery is cut short, once I've recovered, each sector outside the spare holds exactly its old bytes or exactly its new ones. Until then, no read gives me a mixture.
+12. Recovering never undoes a call that I was told had worked.
+13. A driver without a spare sends nothing on a spare's account, and can't update or recover.
 
 ## Other rules
 - A write is judged by what the bytes hold now, and not by whether their sector was once erased. It may go over stored bytes without an erase if it only turns ones to zeros, or changes nothing.
 - `needs_erase` holds the first address that's in the way. Later sectors of the range may need erasing too.
 - An erase of part of a sector is refused, and never rounded up.
-- An empty range is accepted anywhere from address 0 to the chip's size, though an erase's still has to be on a sector boundary. It only waits for the chip to be idle.
+- An empty range is accepted anywhere from address 0 to the chip's size, though an erase's still has to be on a sector boundary. It touches neither the spare nor an unfinished sector. It only waits for the chip to be idle, except that an empty update still recovers.
 - A call stops at its first fault, and the driver retries nothing.
 - Every wait starts afresh, so its first pause is `poll_interval`.
 - A pause is never shortened, so the last one of a wait may pass `busy_limit`. With a limit of zero or less, a busy chip is asked once.
@@ -29,3 +32,9 @@ None.
 - No transfer is longer than a page, reads included.
 - On a missing chip whose data line is low, a write of anything but zeros is refused as `needs_erase`. A write of zeros, or an erase, fails with `not_enabled`.
 - The fake shows its latch as set whenever it's busy, and as clear once that ends, even if a test starts or ends the operation by setting `busy_for`.
+- An update goes through its sectors in address order, and one that's already right costs no program or erase. A sector is erased only if a zero bit has to become one. Pages are programmed whole, and only if they're wrong.
+- Refusals rank in this order: `off_the_chip`, `not_whole_sectors`, `in_spare`, `needs_recovery`, `needs_erase`. An update that's refused doesn't recover, and reads, writes and erases never do.
+- A sector is unfinished from when the spare holds all of its new bytes until the spare has been cleared, even if the sector itself is untouched or already right. Recovering always gives it the new bytes.
+- A driver remembers nothing between calls, so it sees a sector that another driver left unfinished.
+- The spare may be read, and old data in it stays until an update has a sector to change.
+- The fake counts only the programs and erases that it accepts, both toward a power cut and in its counts of erases. An erase that's cut counts, however little of it was done. The transfer that's cut fails too, and a pause never does.
