@@ -2,6 +2,7 @@
 //
 // Inside `simulate`, any transfer may fail, either before it reaches the chip or after.
 
+import random
 import sim
 
 // The layout of the chip that a test gets by saying `with flash`.
@@ -14,6 +15,14 @@ pub type Misuse =
   | off_the_chip     // The command is dropped.
   | crossed_page     // The bytes wrap around to the start of the page.
   | zero_to_one      // The bit stays zero.
+
+// How much of a program or an erase is done when the power is cut.
+pub type Progress =
+  | nothing
+  | everything
+  | scatter(Int)  // About half of its bits, which are the same ones for the same seed.
+
+type PlannedCut { operations_before: Size, progress: Progress }
 
 // The chip's time passes only on its bus, in a pause or a status read.
 pub shared type FakeChip {
@@ -30,6 +39,11 @@ pub shared type FakeChip {
   // 0s to end one.
   pub busy_for: Duration = 0s,
 
+  // How many erases each sector has begun, in address order.
+  pub erase_counts: List<Int>,
+  pub readonly has_power: Bool = true,
+  planned_cut: PlannedCut? = none,
+
   // A write-enable has come, and no operation has used it up.
   has_write_enable: Bool = false,
 }
@@ -41,23 +55,49 @@ const status_read_time = 10us
 
 const lost_command = "the command was lost"
 const lost_reply = "the reply was lost"
+const no_power = "the power is off"
 
 // Returns a chip that's idle and wholly erased.
 pub fn FakeChip.new(geometry: Geometry = fake_geometry) -> FakeChip {
-  FakeChip { geometry, memory: List.filled(geometry.size, u8(0xff)) }
+  FakeChip {
+    geometry,
+    memory: List.filled(geometry.size, u8(0xff)),
+    erase_counts: List.filled(geometry.size / geometry.sector_size, 0),
+  }
+}
+
+// Plans to cut the power during a program or an erase. They're counted together, and the next one
+// is 1. That transfer fails, and so does every other until `restore_power`.
+pub fn FakeChip.cut_power_during(edit self, operation: Size, progress: Progress) {
+  require operation >= 1
+
+  @planned_cut = PlannedCut { operations_before: operation - 1, progress }
+}
+
+// Leaves the chip idle with its latch clear, and calls off a cut that hasn't come yet.
+pub fn FakeChip.restore_power(edit self) {
+  @has_power = true
+  @planned_cut = none
+  @busy_for = 0s
+  @has_write_enable = false
 }
 
 pub FakeChip is Bus {
   fn write_enable(edit self) -> Bus.write_enable {
+    if not @has_power { return :failed(no_power) }
     if sim.should_fail("write_enable") { return :failed(lost_command) }
     if @accepts_command() { @has_write_enable = true }
     if sim.should_fail("write_enable's reply") { :failed(lost_reply) } else { :done }
   }
 
   fn program(edit self, address: Size, bytes: [u8]) -> Bus.program {
+    if not @has_power { return :failed(no_power) }
     if sim.should_fail("program") { return :failed(lost_command) }
     if @accepts_change(address) {
+      start = address - address % @geometry.page_size
+      before = copy @memory[start..start + @geometry.page_size]
       @program_page(address, bytes)
+      if @loses_power(start, before) { return :failed(no_power) }
       @start_work(@program_time)
     }
 
@@ -65,10 +105,14 @@ pub FakeChip is Bus {
   }
 
   fn erase(edit self, address: Size) -> Bus.erase {
+    if not @has_power { return :failed(no_power) }
     if sim.should_fail("erase") { return :failed(lost_command) }
     if @accepts_change(address) {
       start = address - address % @geometry.sector_size
+      before = copy @memory[start..start + @geometry.sector_size]
       @memory[start..start + @geometry.sector_size].fill(0xff)
+      @erase_counts[start / @geometry.sector_size] += 1
+      if @loses_power(start, before) { return :failed(no_power) }
       @start_work(@erase_time)
     }
 
@@ -76,6 +120,7 @@ pub FakeChip is Bus {
   }
 
   fn status(edit self) -> Bus.status {
+    if not @has_power { return :failed(no_power) }
     if sim.should_fail("status") { return :failed(lost_reply) }
     status = Status { is_busy: @is_busy(), is_write_enabled: @is_write_enabled() }
     @pass_time(status_read_time)
@@ -83,6 +128,7 @@ pub FakeChip is Bus {
   }
 
   fn read(edit self, address: Size, size: Size) -> Bus.read {
+    if not @has_power { return :failed(no_power) }
     if sim.should_fail("read") { return :failed(lost_reply) }
     if @accepts_command() and @accepts_range(address, size) {
       :ok(copy @memory[address..address + size])
@@ -148,6 +194,32 @@ fn FakeChip.program_page(edit self, address: Size, bytes: [u8]) {
   }
 
   _ = @demand(is_stored, :zero_to_one)
+}
+
+// Counts an operation that has just changed the bytes at `start`. If the power is to be cut during
+// it, this puts back the bits that it didn't get to, and returns true.
+fn FakeChip.loses_power(edit self, start: Size, before: [u8]) -> Bool {
+  edit cut = @planned_cut else return false
+  if cut.operations_before > 0 {
+    cut.operations_before -= 1
+    return false
+  }
+
+  undone_bits = match cut.progress {
+    :nothing => List.filled(before.size, u8(0xff))
+    :everything => List.filled(before.size, u8(0))
+    :scatter(seed) => {
+      var rng = random.new(seed)
+      rng.bytes(before.size)
+    }
+  }
+
+  for index, undone in undone_bits {
+    @memory[start + index] = (@memory[start + index] & ~undone) | (before[index] & undone)
+  }
+
+  @has_power = false
+  true
 }
 
 fn FakeChip.start_work(edit self, time: Duration) {
