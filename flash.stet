@@ -39,6 +39,7 @@ pub port Bus {
 pub type Refusal =
   | off_the_chip
   | not_whole_sectors
+  | in_spare
   | needs_erase(Size)  // The first address where a zero bit would have to become one.
 
 // Why a call stopped. Any part of a write or an erase may have been done, and it's safe to repeat.
@@ -57,6 +58,7 @@ Refusal is Shown {
     match self {
       :off_the_chip => "the range isn't on the flash chip"
       :not_whole_sectors => "an erase has to start and end on sector boundaries"
+      :in_spare => "the range overlaps the flash chip's spare sectors"
       :needs_erase(address) => "the sector of flash address {address} has to be erased first"
     }
   }
@@ -81,22 +83,31 @@ pub type PollInterval = Duration where it > 0s
 
 // The driver for one chip. Two calls at once would mix their commands, so it can't be copied, and
 // its methods take `edit self`.
-pub unique type Flash { pub readonly geometry: Geometry, polling: Polling }
+pub unique type Flash {
+  pub readonly geometry: Geometry,
+  pub readonly spare: Size?,
+  polling: Polling,
+} where if spare is some(address) { geometry.can_spare(address) }
 
 type Polling { busy_limit: Duration, interval: PollInterval }
 
 // Between status reads, the driver pauses for `poll_interval`, or for an eighth of what that wait
 // has paused so far if that's longer. It gives up on a busy chip once the pauses of one wait add up
 // to `busy_limit`.
+//
+// `spare` is the address of the first of two adjacent sectors, of at least 64 bytes each, that the
+// driver may use as it likes.
 pub fn Flash.new(
   geometry: Geometry,
   busy_limit: Duration = 5s,
   poll_interval: PollInterval = 100us,
+  spare: Size? = none,
 ) -> Flash {
-  claim result.geometry == geometry
+  require if spare is some(address) { geometry.can_spare(address) }
+  claim result.geometry == geometry and result.spare == spare
   claim result.polling.busy_limit == busy_limit and result.polling.interval == poll_interval
 
-  Flash { geometry, polling: Polling { busy_limit, interval: poll_interval } }
+  Flash { geometry, spare, polling: Polling { busy_limit, interval: poll_interval } }
 }
 
 // Returns the `size` bytes that start at `address`. It asks the bus for a page at most at a time.
@@ -268,6 +279,7 @@ pub fn Flash.write(edit self, address: Int, bytes: [u8]) fails Fault | Refusal u
   claim identical(self, old self)
 
   if not @geometry.holds(address, bytes.size) { fail Refusal.off_the_chip }
+  if @touches_spare(address, bytes.size) { fail Refusal.in_spare }
   _ = wait_until_idle(@polling)
 
   // The whole range is checked before any of it is programmed, so that a refusal changes nothing.
@@ -379,6 +391,7 @@ pub fn Flash.erase(edit self, address: Int, size: Int) fails Fault | Refusal use
   if not @geometry.holds(address, size) { fail Refusal.off_the_chip }
   sector_size = @geometry.sector_size
   if address % sector_size != 0 or size % sector_size != 0 { fail Refusal.not_whole_sectors }
+  if @touches_spare(address, size) { fail Refusal.in_spare }
   _ = wait_until_idle(@polling)
 
   var at = address
@@ -396,6 +409,12 @@ pub fn Flash.erase(edit self, address: Int, size: Int) fails Fault | Refusal use
     check_erased(@geometry, at)
     at += sector_size
   }
+}
+
+fn Flash.touches_spare(self, address: Size, size: Size) -> Bool {
+  spare = @spare else return false
+  @geometry.touches(address, size, spare)
+    or @geometry.touches(address, size, spare + @geometry.sector_size)
 }
 
 fn check_programmable(layout: Geometry, address: Size, bytes: [u8]) {

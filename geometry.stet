@@ -12,6 +12,24 @@ pub fn Geometry.holds(self, address: Int, size: Int) -> Bool {
   address >= 0 and size >= 0 and address <= @size - size
 }
 
+// Whether the two sectors that start at `address` can be a spare.
+pub fn Geometry.can_spare(self, address: Int) -> Bool {
+  claim result
+    == (@sector_size >= 64
+      and address >= 0
+      and address % @sector_size == 0
+      and address + 2 * @sector_size <= @size)
+
+  @sector_size >= 64 and @holds(address, 2 * @sector_size) and address % @sector_size == 0
+}
+
+// Whether a range has a byte in the sector that starts at `sector`. An empty one touches nothing.
+pub fn Geometry.touches(self, address: Size, size: Size, sector: Size) -> Bool {
+  claim result == (size > 0 and address < sector + @sector_size and sector < address + size)
+
+  max(address, sector) < min(address + size, sector + @sector_size)
+}
+
 // Returns how many of the `remaining` bytes at `address` come before the next page boundary.
 pub fn Geometry.piece_size(self, address: Size, remaining: Size) -> Size {
   require remaining > 0
