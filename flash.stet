@@ -150,14 +150,7 @@ pub fn Flash.read(edit self, address: Int, size: Int) -> List<u8> fails Fault | 
 
   if not @geometry.holds(address, size) { fail Refusal.off_the_chip }
   _ = wait_until_idle(@polling)
-
-  var bytes = List<u8>()
-  while bytes.size < size {
-    at = address + bytes.size
-    bytes.append(read_piece(at, @geometry.piece_size(at, size - bytes.size)))
-  }
-
-  bytes
+  read_range(@geometry, address, size)
 }
 
 // Stores `bytes` at `address`, a page at a time, and reads each piece back once the chip has
@@ -292,11 +285,7 @@ pub fn Flash.write(edit self, address: Int, bytes: [u8]) fails Fault | Refusal u
     invariant Bus.status.calls.size == status_reads_due()
 
     size = @geometry.piece_size(address + done, bytes.size - done)
-    piece = bytes[done..done + size]
-    enable_writing(@polling)
-    send_program(address + done, piece)
-    wait_until_finished(@polling)
-    check_programmed(@geometry, address + done, piece)
+    program_piece(@geometry, @polling, address + done, bytes[done..done + size])
     done += size
   }
 }
@@ -403,10 +392,7 @@ pub fn Flash.erase(edit self, address: Int, size: Int) fails Fault | Refusal use
     invariant bytes_read() == at - address and has_read_only_erased()
     invariant Bus.status.calls.size == status_reads_due()
 
-    enable_writing(@polling)
-    send_erase(at)
-    wait_until_finished(@polling)
-    check_erased(@geometry, at)
+    erase_sector(@geometry, @polling, at)
     at += sector_size
   }
 }
@@ -415,6 +401,36 @@ fn Flash.touches_spare(self, address: Size, size: Size) -> Bool {
   spare = @spare else return false
   @geometry.touches(address, size, spare)
     or @geometry.touches(address, size, spare + @geometry.sector_size)
+}
+
+fn read_range(layout: Geometry, address: Size, size: Size) -> List<u8> {
+  require layout.holds(address, size)
+
+  var bytes = List<u8>()
+  while bytes.size < size {
+    at = address + bytes.size
+    bytes.append(read_piece(at, layout.piece_size(at, size - bytes.size)))
+  }
+
+  bytes
+}
+
+fn program_piece(layout: Geometry, polling: Polling, address: Size, piece: [u8]) {
+  require layout.holds(address, piece.size)
+
+  enable_writing(polling)
+  send_program(address, piece)
+  wait_until_finished(polling)
+  check_programmed(layout, address, piece)
+}
+
+fn erase_sector(layout: Geometry, polling: Polling, sector: Size) {
+  require layout.holds(sector, layout.sector_size)
+
+  enable_writing(polling)
+  send_erase(sector)
+  wait_until_finished(polling)
+  check_erased(layout, sector)
 }
 
 fn check_programmable(layout: Geometry, address: Size, bytes: [u8]) {
