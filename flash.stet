@@ -4,10 +4,14 @@ pub module
 
 must not panic
 
-import ./geometry
+part update
 
-// The rules about commands are claimed on these three, so nothing else may reach the bus.
-claim never uses Bus except [Flash.read, Flash.write, Flash.erase]
+import crc
+import ./geometry
+import ./record { Record, record_size }
+
+// The rules about commands are claimed on these, so nothing else may reach the bus.
+claim never uses Bus except [Flash.read, Flash.write, Flash.erase, Flash.update]
 
 pub type Geometry = geometry.Geometry
 

@@ -32,10 +32,11 @@ DemandingBus is Bus {
 
 // A limit is checked along each call that reaches the bus, so this makes all of the driver's.
 fn main() {
-  var chip = Flash.new(Geometry { page_size: 1, sector_size: 1, size: 1 })
+  var chip = Flash.new(Geometry { page_size: 1, sector_size: 64, size: 192 }, spare: 64)
   with Bus = DemandingBus { connection: net.connect("127.0.0.1", 1) } {
-    chip.erase(0, 1)
+    chip.erase(0, 64)
     chip.write(0, [0])
+    chip.update(0, [1])
     _ = chip.read(0, 1)
   }
 }
