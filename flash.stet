@@ -11,7 +11,7 @@ import ./geometry
 import ./record { Record, record_size }
 
 // The rules about commands are claimed on these, so nothing else may reach the bus.
-claim never uses Bus except [Flash.read, Flash.write, Flash.erase, Flash.update]
+claim never uses Bus except [Flash.read, Flash.write, Flash.erase, Flash.update, Flash.recover]
 
 pub type Geometry = geometry.Geometry
 

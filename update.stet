@@ -23,14 +23,15 @@ fn Flash.journal(self) -> Journal? {
 }
 
 // Stores `bytes` at `address`, whatever was there, and leaves every other byte outside the spare as
-// it was. Each sector's change is all or nothing, but the range's as a whole isn't.
+// it was. Each sector's change is all or nothing, but the range's as a whole isn't. It recovers
+// first, so it's safe to repeat.
 pub fn Flash.update(edit self, address: Int, bytes: [u8]) fails Fault | Refusal uses Bus {
   require @spare is not none
 
   journal = @journal() else panic("only a driver with a spare can update")
   if not @geometry.holds(address, bytes.size) { fail Refusal.off_the_chip }
   if @touches_spare(address, bytes.size) { fail Refusal.in_spare }
-  _ = wait_until_idle(@polling)
+  _ = @recover()
 
   var done = 0
   while done < bytes.size {
@@ -46,6 +47,42 @@ pub fn Flash.update(edit self, address: Int, bytes: [u8]) fails Fault | Refusal 
 
     done += size
   }
+}
+
+// Finishes the sector that an update left unfinished, and returns its address. If there's none, it
+// returns none and changes nothing.
+pub fn Flash.recover(edit self) -> Size? fails Fault uses Bus {
+  require @spare is not none
+
+  journal = @journal() else panic("only a driver with a spare can recover")
+  _ = wait_until_idle(@polling)
+  record = try journal.find_unfinished()
+  journal.finish_change(record.sector, journal.read_copy(record))
+  record.sector
+}
+
+fn Journal.find_unfinished(self) -> Record? {
+  record = try Record.decode(read_range(@geometry, @record_sector, record_size))
+  if not @can_change(record.sector) { return none }
+  if read_piece(@copy_sector(), 1)[0] == 0xff { return none }
+  record
+}
+
+// Whether a sector starts at the address, and is outside the spare.
+fn Journal.can_change(self, sector: Size) -> Bool {
+  @geometry.holds(sector, @geometry.sector_size)
+    and sector % @geometry.sector_size == 0
+    and sector != @record_sector
+    and sector != @copy_sector()
+}
+
+// Returns the unfinished sector's new bytes. If the copy has gone bad, the checksum can't say
+// where.
+fn Journal.read_copy(self, record: Record) -> List<u8> {
+  var image = read_range(@geometry, @copy_sector(), @geometry.sector_size)
+  image[0] = record.first_byte
+  if crc.crc32(0, image) != record.checksum { fail Fault.not_stored(@copy_sector()) }
+  image
 }
 
 // Saves a sector's new bytes in the spare. It's unfinished from then on.

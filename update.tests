@@ -91,6 +91,9 @@ test "old data in the spare is ignored" {
   store_settings()
   old_data = each("\0".repeat(8192), "old log;".repeat(1024))
   Bus.memory[spare..].copy_from(old_data)
+  expect chip.recover() is none
+  expect Bus.write_enable never called
+
   chip.update(7, "4")
   expect Bus.memory[..spare] == settings("4")
 }
@@ -119,10 +122,148 @@ test "a worn spare stops an update before it touches my sector" {
   expect erases_outside_spare() == [] and programs_outside_spare() == []
 }
 
-test "only a driver with a spare can update" {
+test "only a driver with a spare can update or recover" {
+  is_update = each(true, false)
   sim.allow_panics(1)
   expect tasks.isolated(() => {
     var chip = Flash.new(fake_geometry)
-    chip.update(0, "x")
+    if is_update { chip.update(0, "x") } else { _ = chip.recover() }
   }) fails tasks.StopReport { reason: :panic, .. }
+}
+
+// Makes a call with a driver of its own, cuts the power during one of the call's programs and
+// erases, and restores it. Returns false if the call had fewer, and so succeeded.
+fn is_cut(operation: Size, progress: Progress, call: fn(edit Flash) fails Fault | Refusal) -> Bool {
+  var chip = new_driver()
+  Bus.cut_power_during(operation, progress)
+  call(edit chip) catch Fault.bus_failed(_) {
+    expect not Bus.has_power
+    Bus.restore_power()
+    return true
+  }
+
+  expect Bus.has_power
+  Bus.restore_power()
+  false
+}
+
+fn make_change(edit chip: Flash) { chip.update(7, "4") }
+
+fn recover(edit chip: Flash) { _ = chip.recover() }
+
+// Calls `check` after each way that the power can be cut in `call`, and after it has run whole.
+// Each run starts from what the chip holds now.
+fn after_each_cut(
+  call: fn(edit Flash) fails Fault | Refusal,
+  check: fn(edit Flash) fails Fault | Refusal,
+) {
+  before = copy Bus.memory
+  for progress in [Progress.nothing, :everything, :scatter(1)] {
+    var operation = 1, was_cut = true
+    while was_cut {
+      Bus.memory = before
+      was_cut = is_cut(operation, progress, call)
+      var chip = new_driver()
+      check(edit chip)
+      operation += 1
+    }
+  }
+}
+
+fn expect_either_volume(edit chip: Flash) {
+  unfinished = chip.recover()
+  expect unfinished is none or unfinished == 0
+  expect Bus.memory[..spare] == settings("4")
+    or (unfinished is none and Bus.memory[..spare] == settings("3"))
+}
+
+test "wherever a change is cut, recovering leaves the old setting or the new" {
+  store_settings()
+  after_each_cut(make_change, expect_either_volume)
+}
+
+test "a recovery may be cut too, and repeated" {
+  store_settings()
+  after_each_cut(make_change, (edit _) => after_each_cut(recover, expect_either_volume))
+}
+
+test "a change that was cut may be repeated in place of recovering" {
+  store_settings()
+  after_each_cut(make_change, (edit chip) => {
+    make_change(edit chip)
+    expect Bus.memory[..spare] == settings("4")
+    expect chip.recover() is none
+  })
+}
+
+test "recovering doesn't undo a write to a sector that an earlier update changed" {
+  var first = new_driver()
+  store_settings()
+  make_change(edit first)
+  first.write(2000, "x")
+  var wanted = settings("4")
+  wanted[2000] = 'x'
+  after_each_cut(
+    (edit chip) => chip.update(4096, "y"),
+    (edit chip) => {
+      recover(edit chip)
+      expect Bus.memory[4096] is 0xff | 'y'
+      expect Bus.memory[..4096] == wanted[..4096] and Bus.memory[4097..spare] == wanted[4097..]
+    },
+  )
+}
+
+// Leaves sector 0 a mixture. Two pages of the copy and the record are programmed before its erase.
+fn cut_the_change_in_its_erase() {
+  store_settings()
+  expect is_cut(4, :scatter(1), make_change)
+  expect erases_outside_spare() == [0] and programs_outside_spare() == []
+  expect Bus.memory[..8] != "volume=3".bytes and Bus.memory[..8].any(byte => byte != 0xff)
+}
+
+test "any update that isn't refused recovers first" {
+  cut_the_change_in_its_erase()
+  var chip = new_driver()
+  before = copy Bus.memory
+  expect chip.update(65_535, [1, 2]) fails Refusal.off_the_chip
+  expect chip.update(spare, [1]) fails Refusal.in_spare
+  expect Bus.memory == before
+
+  bytes: List<u8> = each([], [0xff], [7])
+  chip.update(8192, bytes)
+  expect Bus.memory[..8192] == settings("4")[..8192] and chip.read(8192, bytes.size) == bytes
+}
+
+test "a copy that has gone bad isn't taken for the sector's new bytes" {
+  cut_the_change_in_its_erase()
+  Bus.memory[spare + 4096 + 1000] ^= 1
+  before = copy Bus.memory
+  var chip = new_driver()
+  expect chip.recover() fails Fault.not_stored(61_440)
+  expect Bus.memory == before
+}
+
+test "a record is old data if it names no sector that could have been changed" {
+  var chip = new_driver()
+  image = List.filled(4096, u8(0))
+  sector = each(1, spare, spare + 4096, 65_536)
+  record = Record { sector, checksum: crc.crc32(0, image), first_byte: 0 }
+  Bus.memory[spare..spare + record_size].copy_from(record.encode())
+  Bus.memory[spare + 4096..].copy_from(image)
+  expect chip.recover() is none
+  expect Bus.write_enable never called
+}
+
+// An erase of zeros that's cut short may leave any bytes at all. Here it leaves the worst.
+test "old data that a cut erase turns into a record isn't believed" {
+  store_settings()
+  Bus.memory[spare..].fill(0)
+  expect is_cut(2, :nothing, make_change)
+  expect last Bus.erase(address) returned _ and address == spare
+
+  first_byte: u8 = each(0, 0xff)
+  checksum = crc.crc32(0, concat([[first_byte], Bus.memory[spare + 4097..]]))
+  record = Record { sector: 0, checksum, first_byte }
+  Bus.memory[spare..spare + record_size].copy_from(record.encode())
+  after_each_cut(make_change, expect_either_volume)
 }

@@ -37,6 +37,7 @@ fn main() {
     chip.erase(0, 64)
     chip.write(0, [0])
     chip.update(0, [1])
+    _ = chip.recover()
     _ = chip.read(0, 1)
   }
 }
