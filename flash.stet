@@ -44,7 +44,8 @@ pub type Refusal =
   | off_the_chip
   | not_whole_sectors
   | in_spare
-  | needs_erase(Size)  // The first address where a zero bit would have to become one.
+  | needs_recovery(Size)  // The address of the sector that an update left unfinished.
+  | needs_erase(Size)     // The first address where a zero bit would have to become one.
 
 // Why a call stopped. Any part of a write or an erase may have been done, and it's safe to repeat.
 pub type Fault =
@@ -63,6 +64,7 @@ Refusal is Shown {
       :off_the_chip => "the range isn't on the flash chip"
       :not_whole_sectors => "an erase has to start and end on sector boundaries"
       :in_spare => "the range overlaps the flash chip's spare sectors"
+      :needs_recovery(address) => "the flash sector at {address} has to be recovered first"
       :needs_erase(address) => "the sector of flash address {address} has to be erased first"
     }
   }
@@ -154,6 +156,7 @@ pub fn Flash.read(edit self, address: Int, size: Int) -> List<u8> fails Fault | 
 
   if not @geometry.holds(address, size) { fail Refusal.off_the_chip }
   _ = wait_until_idle(@polling)
+  @check_finished(address, size)
   read_range(@geometry, address, size)
 }
 
@@ -278,6 +281,7 @@ pub fn Flash.write(edit self, address: Int, bytes: [u8]) fails Fault | Refusal u
   if not @geometry.holds(address, bytes.size) { fail Refusal.off_the_chip }
   if @touches_spare(address, bytes.size) { fail Refusal.in_spare }
   _ = wait_until_idle(@polling)
+  @check_finished(address, bytes.size)
 
   // The whole range is checked before any of it is programmed, so that a refusal changes nothing.
   check_programmable(@geometry, address, bytes)
@@ -386,6 +390,7 @@ pub fn Flash.erase(edit self, address: Int, size: Int) fails Fault | Refusal use
   if address % sector_size != 0 or size % sector_size != 0 { fail Refusal.not_whole_sectors }
   if @touches_spare(address, size) { fail Refusal.in_spare }
   _ = wait_until_idle(@polling)
+  @check_finished(address, size)
 
   var at = address
   while at < address + size {

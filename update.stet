@@ -61,6 +61,15 @@ pub fn Flash.recover(edit self) -> Size? fails Fault uses Bus {
   record.sector
 }
 
+// Refuses a range that touches the unfinished sector. The spare is read every time, since it may be
+// another driver that left it so.
+fn Flash.check_finished(self, address: Size, size: Size) {
+  if size == 0 { return }
+  journal = @journal() else return
+  record = journal.find_unfinished() else return
+  if @geometry.touches(address, size, record.sector) { fail Refusal.needs_recovery(record.sector) }
+}
+
 fn Journal.find_unfinished(self) -> Record? {
   record = try Record.decode(read_range(@geometry, @record_sector, record_size))
   if not @can_change(record.sector) { return none }

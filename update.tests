@@ -171,8 +171,14 @@ fn after_each_cut(
 }
 
 fn expect_either_volume(edit chip: Flash) {
+  seen: List<u8>? = chip.read(0, spare) catch Refusal.needs_recovery(0) { none }
   unfinished = chip.recover()
-  expect unfinished is none or unfinished == 0
+  expect if seen is some(bytes) {
+    unfinished is none and bytes == Bus.memory[..spare]
+  } else {
+    unfinished == 0
+  }
+
   expect Bus.memory[..spare] == settings("4")
     or (unfinished is none and Bus.memory[..spare] == settings("3"))
 }
@@ -219,6 +225,59 @@ fn cut_the_change_in_its_erase() {
   expect is_cut(4, :scatter(1), make_change)
   expect erases_outside_spare() == [0] and programs_outside_spare() == []
   expect Bus.memory[..8] != "volume=3".bytes and Bus.memory[..8].any(byte => byte != 0xff)
+}
+
+test "an unfinished sector is out of reach until it's recovered, and the others aren't" {
+  cut_the_change_in_its_erase()
+  var chip = new_driver()
+  var write_enables = Bus.write_enable.calls.size
+  expect chip.read(1000, 10) fails Refusal.needs_recovery(0)
+  expect chip.write(2000, "x") fails Refusal.needs_recovery(0)
+  expect chip.erase(0, 4096) fails Refusal.needs_recovery(0)
+  expect Bus.write_enable.calls.size == write_enables
+
+  chip.write(4096, "log")
+  expect chip.recover() == 0
+  var wanted = settings("4")
+  wanted[4096..4099].copy_from("log")
+  expect Bus.memory[..spare] == wanted
+
+  write_enables = Bus.write_enable.calls.size
+  expect chip.recover() is none
+  expect Bus.write_enable.calls.size == write_enables
+}
+
+test "a range is refused if any byte of it is in the unfinished sector" {
+  var chip = new_driver()
+  expect chip.read(8192, 1) succeeds  // What this driver saw mustn't be remembered.
+  expect is_cut(3, :nothing, (edit other) => other.update(8192, "y"))
+  expect chip.read(each(8191, 12_287), 2) fails Refusal.needs_recovery(8192)
+  expect chip.read(0, 65_536) fails Refusal.needs_recovery(8192)
+  expect chip.write(each(8191, 12_287), [0, 0]) fails Refusal.needs_recovery(8192)
+  expect chip.erase(4096, 12_288) fails Refusal.needs_recovery(8192)
+
+  expect chip.read(each(8191, 12_288), 1) == [0xff]
+  expect chip.read(spare, 8192) == Bus.memory[spare..]
+  chip.erase(each(4096, 12_288), 4096)
+
+  reads = Bus.read.calls.size
+  expect chip.read(9000, 0) == []
+  chip.write(9000, [])
+  chip.erase(8192, 0)
+  expect Bus.read.calls.size == reads
+  expect chip.recover() == 8192
+}
+
+test "needs_recovery ranks after every refusal but needs_erase" {
+  var chip = new_driver()
+  Bus.memory[..spare].fill(0)
+  Bus.memory[53_248..spare].fill(0xff)
+  expect is_cut(3, :nothing, (edit other) => other.update(53_248, "y"))
+  expect chip.read(53_248, 65_536) fails Refusal.off_the_chip
+  expect chip.erase(53_248, 1) fails Refusal.not_whole_sectors
+  expect chip.erase(53_248, 8192) fails Refusal.in_spare
+  expect chip.write(57_343, [1, 1]) fails Refusal.in_spare
+  expect chip.write(53_247, [1, 1]) fails Refusal.needs_recovery(53_248)
 }
 
 test "any update that isn't refused recovers first" {

@@ -5,6 +5,7 @@ test "each refusal has its own message" {
   expect "{Refusal.off_the_chip}" == "the range isn't on the flash chip"
   expect "{Refusal.not_whole_sectors}" == "an erase has to start and end on sector boundaries"
   expect "{Refusal.in_spare}" == "the range overlaps the flash chip's spare sectors"
+  expect "{Refusal.needs_recovery(4096)}" == "the flash sector at 4096 has to be recovered first"
   expect "{Refusal.needs_erase(4097)}" == "the sector of flash address 4097 has to be erased first"
 }
 
