@@ -1,5 +1,5 @@
 // The bus fails, or tasks share it. The fake chip is strict, so any misuse fails these tests too.
-import flash { Bus, Fault, Flash, fake_geometry }
+import flash { Bus, FakeChip, Fault, Flash, Geometry, fake_geometry }
 import semaphore
 import tasks
 
@@ -47,6 +47,31 @@ test "an erase that's cut off harms no other sector, and can be repeated" {
   chip.erase(4096, 8192)
   expect Bus.memory[4096..12_288].all(byte => byte == 0xff)
   expect Bus.memory.count(byte => byte == 0xff) == 8192
+}
+
+// An update takes many transfers, so this chip needs as few as it can.
+const small = Geometry { page_size: 64, sector_size: 64, size: 256 }
+
+fn small_chip() -> FakeChip {
+  var chip = FakeChip.new(small)
+  chip.program_time = 0s
+  chip.memory[..128].fill(0)
+  chip
+}
+
+fn driver_with_spare() -> Flash { Flash.new(small, poll_interval: 50ms, spare: 128) }
+
+test "an update that's cut off leaves each sector old or new, and can be repeated"
+    with Bus = small_chip() {
+  var chip = driver_with_spare()
+  worked = works_under_faults(() => chip.update(63, "ab"))
+  unfinished = chip.recover()
+  expect if worked { unfinished is none and Bus.memory[63..65] == "ab".bytes }
+  expect Bus.memory[63..65] is [0, 0] | ['a', 0] | ['a', 'b']
+  expect (Bus.memory[..63] + Bus.memory[65..128]).all(byte => byte == 0)
+
+  chip.update(63, "ab")
+  expect Bus.memory[63..65] == "ab".bytes
 }
 
 type Operation = status | read | write_enable | program | erase
@@ -128,4 +153,14 @@ test "tasks that take turns can share a chip" with Turns = semaphore.Semaphore.n
   })))
 
   expect Bus.memory[..900] == record + record + record
+}
+
+test "tasks that take turns can share a sector and a spare"
+    with Turns = semaphore.Semaphore.new(1), Bus = small_chip() {
+  simulate(only: [:slow], () => tasks.each_index(3, task => semaphore.with_permit(Turns, () => {
+    var chip = driver_with_spare()
+    chip.update(task, [u8(task + 1)])
+  })))
+
+  expect Bus.memory[..64] == concat([[1, 2, 3], List.filled(61, u8(0))])
 }

@@ -236,3 +236,65 @@ test "an erase succeeds just if its range is 0xff, and else names the first byte
     expect if reported is some(wrong) { Bus.erase.calls.all(call => call.args.address <= wrong) }
   }
 }
+
+const with_spare = Geometry { page_size: 32, sector_size: 64, size: 192 }
+
+type ChipPlace = Int where 0 <= it < 192
+type UpdateTurn = Int where 1 <= it <= 10
+
+test "an update on a flawed chip succeeds only if it's stored, and a mixture is never read" (
+  old_byte: u8,
+  new_byte: u8,
+  resets: List<UpdateTurn>,
+  stuck: List<(ChipPlace, Bit, Bool)>,
+) {
+  var flaws = Flaws { resets: resets.first_items(2).map(turn => Int(turn)) }
+  for (address, bit, is_one) in stuck.first_items(2) {
+    flaws.stuck_bits.push(StuckBit { address, mask: 1 << bit, is_one })
+  }
+
+  var chip = Flash.new(with_spare, poll_interval: 50ms, spare: 64)
+  with Bus = FakeChip.new(with_spare) {
+    Bus.memory.fill(old_byte)
+    stick(flaws.stuck_bits)
+    before = copy Bus.memory[..64]
+    wanted = concat([before[..40], [new_byte], before[41..]])
+    with Bus = edit flaws {
+      reported = reported_by(() => chip.update(40, [new_byte]))
+      seen: List<u8>? = chip.read(0, 64) catch Refusal.needs_recovery(0) { none }
+      expect seen == wanted or (reported is not none and (seen == before or seen is none))
+      if reported_by(() => { _ = chip.recover() }) is none {
+        expect chip.read(0, 64) == (seen else wanted)
+      }
+    }
+  }
+}
+
+test "a reset in any operation of an update fails it there, and it can be repeated" {
+  var chip = Flash.new(with_spare, poll_interval: 50ms, spare: 64)
+  turn = each(1..=10)
+  with Bus = FakeChip.new(with_spare) {
+    Bus.memory.fill(0)
+    with Bus = Flaws { resets: [turn] } { expect chip.update(40, "x") fails Fault.not_stored(_) }
+    expect Bus.write_enable.calls.size == turn
+
+    chip.update(40, "x")
+    expect chip.read(0, 64) == concat([List.filled(40, u8(0)), "x", List.filled(23, u8(0))])
+  }
+}
+
+test "a worn sector blocks updates until it's given up on, by erasing the spare" {
+  var chip = Flash.new(fake_geometry, spare: 57_344)
+  with Bus = Flaws { stuck_bits: [StuckBit { address: 7, is_one: true }] } {
+    expect chip.update(7, "4") fails Fault.not_stored(7)
+    expect chip.recover() fails Fault.not_stored(7)
+    expect chip.update(4096, "y") fails Fault.not_stored(7)
+    expect chip.read(0, 8) fails Refusal.needs_recovery(0)
+
+    var plain = Flash.new(fake_geometry)
+    plain.erase(57_344, 8192)
+    expect chip.recover() is none
+    chip.update(4096, "y")
+    expect chip.read(4096, 1) == "y".bytes and chip.read(7, 1) == "5".bytes
+  }
+}
