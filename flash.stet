@@ -121,22 +121,37 @@ pub fn Flash.read(edit self, address: Int, size: Int) -> List<u8> fails Fault | 
   claim before Bus.read { was_last_seen_idle() }
   claim never uses Bus except [Bus.status, Bus.read, Bus.pause]
 
-  // The range is read in order, a page at most at a time, and the result is what the chip answered.
-  claim before Bus.read(at, count) { is_next_read(old @geometry, address, size, at, count) }
-  claim if succeeds { result.size == size and bytes_read() == size }
-  claim if succeeds {
-    every Bus.read(at, count) returned reply {
-      reply is :ok(stored)
-        and address <= at
-        and at + count <= address + result.size
-        and stored == result[at - address..at - address + count]
-    }
+  // Apart from looking in the spare, it only reads the range, and returns what it found.
+  claim never uses Bus.read except [Flash.check_finished, read_range]
+  claim before Bus.read(at, count) {
+    (address <= at and at + count <= address + size) or (old self).is_in_spare(at, count)
   }
 
-  // A read is refused only if it's off the chip, and then nothing has been sent.
-  claim (fails Refusal(_)) == not (old @geometry).holds(address, size)
+  claim before read_range(layout, at, count) {
+    layout == old @geometry
+      and (Flash.check_finished never returned _ or (at == address and count == size))
+  }
+
+  claim if old @spare is none { read_range.calls.size <= 1 }
+  claim if succeeds {
+    last read_range(_, at, count) returned stored
+      and at == address
+      and count == size
+      and stored == result
+  }
+
+  // It succeeds only if the range doesn't touch an unfinished sector.
+  claim before Flash.check_finished(chip, at, count) {
+    identical(chip, old self) and at == address and count == size
+  }
+
+  claim if succeeds { Flash.check_finished returned _ }
+
+  // A read is refused only for a reason. If it's off the chip, nothing has been sent.
+  claim (fails Refusal.off_the_chip) == not (old @geometry).holds(address, size)
+  claim if fails Refusal.off_the_chip { Bus.status never called and Bus.read never called }
   claim if fails Refusal(refusal) {
-    refusal is :off_the_chip and Bus.status never called and Bus.read never called
+    refusal is :off_the_chip or Flash.check_finished failed Refusal(refusal)
   }
 
   // The call stops at its first fault, and reports that one.
@@ -185,8 +200,66 @@ pub fn Flash.write(edit self, address: Int, bytes: [u8]) fails Fault | Refusal u
   claim before Bus.write_enable { Bus.write_enable.calls.size == Bus.program.calls.size }
   claim if succeeds { Bus.write_enable.calls.size == Bus.program.calls.size }
 
+  // Once the range is known not to touch an unfinished sector, `write_range` does all the rest.
+  claim never uses Bus except [wait_until_idle, Flash.check_finished, write_range]
+  claim before Flash.check_finished(chip, at, count) {
+    identical(chip, old self) and at == address and count == bytes.size
+  }
+
+  claim before write_range(layout, _, at, wanted) {
+    Flash.check_finished returned _
+      and write_range never called
+      and layout == old @geometry
+      and at == address
+      and wanted == bytes
+  }
+
+  claim if succeeds { write_range returned _ }
+  claim if fails Fault.not_stored(wrong) { write_range failed Fault.not_stored(wrong) }
+
+  // A write is refused only for a reason, and then it has changed nothing.
+  claim (fails Refusal.off_the_chip) == not (old @geometry).holds(address, bytes.size)
+  claim (fails Refusal.in_spare)
+    == (@geometry.holds(address, bytes.size) and @overlaps_spare(address, bytes.size))
+  claim if fails Refusal.needs_recovery(sector) {
+    Flash.check_finished failed Refusal.needs_recovery(sector)
+  }
+
+  claim if fails Refusal.needs_erase(conflict) { write_range failed Refusal.needs_erase(conflict) }
+  claim never fails Refusal.not_whole_sectors
+  claim if fails Refusal(_) { Bus.write_enable never called and Bus.program never called }
+
+  // The call stops at its first fault, and reports that one.
+  claim before Bus.status { bus_has_worked() }
+  claim before Bus.pause { bus_has_worked() }
+  claim before Bus.read { bus_has_worked() }
+  claim before Bus.write_enable { bus_has_worked() }
+  claim before Bus.program { bus_has_worked() }
+  claim before Bus.read { Bus.write_enable.calls.size == Bus.program.calls.size }
+  claim before Bus.status { Bus.status.calls.size + 1 == status_reads_due() }
+  claim before Bus.pause { was_last_seen_busy() }
+  claim bus_has_worked() or fails Fault(_)
+  claim if fails Fault(fault) { has_happened(fault) }
+
+  // It waits as the driver was told to, and leaves those settings and the geometry alone.
+  claim never uses Bus.pause except [wait_until_idle]
+  claim before wait_until_idle(polling) { polling == old @polling }
+  claim if fails Fault.still_busy(limit) { wait_until_idle failed :still_busy(limit) }
+  claim identical(self, old self)
+
+  if not @geometry.holds(address, bytes.size) { fail Refusal.off_the_chip }
+  if @touches_spare(address, bytes.size) { fail Refusal.in_spare }
+  _ = wait_until_idle(@polling)
+  @check_finished(address, bytes.size)
+  write_range(@geometry, @polling, address, bytes)
+}
+
+// Does the work of a write. The chip has to be idle.
+fn write_range(layout: Geometry, polling: Polling, address: Size, bytes: [u8]) {
+  require layout.holds(address, bytes.size)
+
   // Each piece is in one page, starts where the one before ended, and has the bytes for that place.
-  claim before Bus.program(at, piece) { (old @geometry).is_in_one_page(at, piece.size) }
+  claim before Bus.program(at, piece) { layout.is_in_one_page(at, piece.size) }
   claim before Bus.program(at, piece) {
     at == address + programmed_size()
       and at + piece.size <= address + bytes.size
@@ -205,7 +278,7 @@ pub fn Flash.write(edit self, address: Int, bytes: [u8]) fails Fault | Refusal u
   // The range is read once in order, and from then on each piece is read once, after its program.
   claim before Bus.read(at, count) {
     if Bus.program never called {
-      is_next_read(old @geometry, address, bytes.size, at, count)
+      is_next_read(layout, address, bytes.size, at, count)
     } else {
       was_last_programmed(at, count) and bytes_read() + count == bytes.size + programmed_size()
     }
@@ -233,8 +306,7 @@ pub fn Flash.write(edit self, address: Int, bytes: [u8]) fails Fault | Refusal u
     }
   }
 
-  // A write is refused only for a reason, and then it has changed nothing.
-  claim (fails Refusal.off_the_chip) == not (old @geometry).holds(address, bytes.size)
+  // It's refused only if a zero bit is in the way, at the address that's named.
   claim if fails Refusal.needs_erase(conflict) {
     any Bus.read(at, _) returned :ok(stored) {
       at <= conflict < at + stored.size
@@ -257,43 +329,17 @@ pub fn Flash.write(edit self, address: Int, bytes: [u8]) fails Fault | Refusal u
     }
   }
 
-  claim never fails Refusal.not_whole_sectors
-  claim if fails Refusal(_) { Bus.write_enable never called and Bus.program never called }
-
-  // The call stops at its first fault, and reports that one.
-  claim before Bus.status { bus_has_worked() }
-  claim before Bus.pause { bus_has_worked() }
-  claim before Bus.read { bus_has_worked() }
-  claim before Bus.write_enable { bus_has_worked() }
-  claim before Bus.program { bus_has_worked() }
-  claim before Bus.read { Bus.write_enable.calls.size == Bus.program.calls.size }
-  claim before Bus.status { Bus.status.calls.size + 1 == status_reads_due() }
-  claim before Bus.pause { was_last_seen_busy() }
-  claim bus_has_worked() or fails Fault(_)
-  claim if fails Fault(fault) { has_happened(fault) }
-
-  // It waits as the driver was told to, and leaves those settings and the geometry alone.
-  claim never uses Bus.pause except [wait_until_idle]
-  claim before wait_until_idle(polling) { polling == old @polling }
-  claim if fails Fault.still_busy(limit) { wait_until_idle failed :still_busy(limit) }
-  claim identical(self, old self)
-
-  if not @geometry.holds(address, bytes.size) { fail Refusal.off_the_chip }
-  if @touches_spare(address, bytes.size) { fail Refusal.in_spare }
-  _ = wait_until_idle(@polling)
-  @check_finished(address, bytes.size)
-
   // The whole range is checked before any of it is programmed, so that a refusal changes nothing.
-  check_programmable(@geometry, address, bytes)
+  check_programmable(layout, address, bytes)
 
   var done = 0
   while done < bytes.size {
     // The claims on where each piece starts, and on the reads, rest on these.
     invariant done == programmed_size() and bytes_read() == bytes.size + done
-    invariant Bus.status.calls.size == status_reads_due()
+    invariant has_settled()
 
-    size = @geometry.piece_size(address + done, bytes.size - done)
-    program_piece(@geometry, @polling, address + done, bytes[done..done + size])
+    size = layout.piece_size(address + done, bytes.size - done)
+    program_piece(layout, polling, address + done, bytes[done..done + size])
     done += size
   }
 }
@@ -310,7 +356,7 @@ pub fn Flash.erase(edit self, address: Int, size: Int) fails Fault | Refusal use
   claim never uses Bus except [Bus.write_enable, Bus.erase, Bus.status, Bus.read, Bus.pause]
 
   // A chip that ignored an erase is idle too, so the latch has to be seen to clear after each.
-  claim before Bus.read { was_last_seen_disabled() }
+  claim before Bus.read { Bus.erase never called or was_last_seen_disabled() }
   claim before Bus.write_enable { Bus.erase never called or was_last_seen_disabled() }
   claim if succeeds { Bus.erase never called or was_last_seen_disabled() }
 
@@ -324,46 +370,35 @@ pub fn Flash.erase(edit self, address: Int, size: Int) fails Fault | Refusal use
   claim before Bus.write_enable { Bus.write_enable.calls.size == Bus.erase.calls.size }
   claim if succeeds { Bus.write_enable.calls.size == Bus.erase.calls.size }
 
-  // The sectors of the range are erased in order, and no others are.
-  claim before Bus.erase(at) {
-    at == address + Bus.erase.calls.size * old @geometry.sector_size
-      and at % old @geometry.sector_size == 0
-      and at + old @geometry.sector_size <= address + size
+  // Once the range is known not to touch an unfinished sector, `erase_range` does all the rest.
+  claim never uses Bus except [wait_until_idle, Flash.check_finished, erase_range]
+  claim before Flash.check_finished(chip, at, count) {
+    identical(chip, old self) and at == address and count == size
   }
 
-  claim if succeeds { Bus.erase.calls.size * @geometry.sector_size == size }
-  claim if succeeds {
-    every Bus.erase returned reply { reply is :done }
+  claim before erase_range(layout, _, at, count) {
+    Flash.check_finished returned _
+      and erase_range never called
+      and layout == old @geometry
+      and at == address
+      and count == size
   }
 
-  // The erase only goes on, or succeeds, once each sector so far has been read back as all 0xff.
-  claim before Bus.write_enable {
-    bytes_read() == Bus.erase.calls.size * old @geometry.sector_size and has_read_only_erased()
-  }
-
-  claim if succeeds { bytes_read() == size and has_read_only_erased() }
-
-  // The range is read in order, a page at most at a time, and each sector only after its erase.
-  claim before Bus.read(at, count) {
-    is_next_read(old @geometry, address, size, at, count)
-      and at + count <= address + Bus.erase.calls.size * old @geometry.sector_size
-  }
-
-  // The first byte that isn't 0xff ends the reading, and is the one that's named.
-  claim before Bus.read { has_read_only_erased() }
-  claim if fails Fault.not_stored(wrong) {
-    last Bus.read(at, _) returned :ok(stored)
-      and at <= wrong < at + stored.size
-      and stored[wrong - at] != 0xff
-      and every index in 0..wrong - at { stored[index] == 0xff }
-  }
+  claim if succeeds { erase_range returned _ }
+  claim if fails Fault.not_stored(wrong) { erase_range failed Fault.not_stored(wrong) }
 
   // An erase is refused only for a reason, and then it has changed nothing.
-  claim (fails Refusal(_))
-    == not (@geometry.holds(address, size)
-      and address % @geometry.sector_size == 0
-      and size % @geometry.sector_size == 0)
   claim (fails Refusal.off_the_chip) == not (old @geometry).holds(address, size)
+  claim (fails Refusal.not_whole_sectors)
+    == (@geometry.holds(address, size) and not @geometry.is_whole_sectors(address, size))
+  claim (fails Refusal.in_spare)
+    == (@geometry.holds(address, size)
+      and @geometry.is_whole_sectors(address, size)
+      and @overlaps_spare(address, size))
+  claim if fails Refusal.needs_recovery(sector) {
+    Flash.check_finished failed Refusal.needs_recovery(sector)
+  }
+
   claim never fails Refusal.needs_erase(_)
   claim if fails Refusal(_) { Bus.write_enable never called and Bus.erase never called }
 
@@ -391,7 +426,52 @@ pub fn Flash.erase(edit self, address: Int, size: Int) fails Fault | Refusal use
   if @touches_spare(address, size) { fail Refusal.in_spare }
   _ = wait_until_idle(@polling)
   @check_finished(address, size)
+  erase_range(@geometry, @polling, address, size)
+}
 
+// Does the work of an erase. The chip has to be idle.
+fn erase_range(layout: Geometry, polling: Polling, address: Size, size: Size) {
+  require layout.holds(address, size),
+    address % layout.sector_size == 0,
+    size % layout.sector_size == 0
+
+  // The sectors of the range are erased in order, and no others are.
+  claim before Bus.erase(at) {
+    at == address + Bus.erase.calls.size * layout.sector_size
+      and at % layout.sector_size == 0
+      and at + layout.sector_size <= address + size
+  }
+
+  claim if succeeds { Bus.erase.calls.size * layout.sector_size == size }
+  claim if succeeds {
+    every Bus.erase returned reply { reply is :done }
+  }
+
+  // The erase only goes on, or succeeds, once each sector so far has been read back as all 0xff.
+  claim before Bus.write_enable {
+    bytes_read() == Bus.erase.calls.size * layout.sector_size and has_read_only_erased()
+  }
+
+  claim if succeeds { bytes_read() == size and has_read_only_erased() }
+
+  // The range is read in order, a page at most at a time, and each sector only after its erase.
+  claim before Bus.read(at, count) {
+    is_next_read(layout, address, size, at, count)
+      and at + count <= address + Bus.erase.calls.size * layout.sector_size
+  }
+
+  // The first byte that isn't 0xff ends the reading, and is the one that's named.
+  claim before Bus.read { has_read_only_erased() }
+  claim if fails Fault.not_stored(wrong) {
+    last Bus.read(at, _) returned :ok(stored)
+      and at <= wrong < at + stored.size
+      and stored[wrong - at] != 0xff
+      and every index in 0..wrong - at { stored[index] == 0xff }
+  }
+
+  claim if fails Fault(fault) { has_happened_after(1, fault) }
+
+  sector_size = layout.sector_size
   var at = address
   while at < address + size {
     invariant at <= address + size and at % sector_size == 0
@@ -399,9 +479,9 @@ pub fn Flash.erase(edit self, address: Int, size: Int) fails Fault | Refusal use
 
     // The claims on reading back, and on which fault is reported, rest on these.
     invariant bytes_read() == at - address and has_read_only_erased()
-    invariant Bus.status.calls.size == status_reads_due()
+    invariant has_settled() and (Bus.erase never called or erases_have_finished())
 
-    erase_sector(@geometry, @polling, at)
+    erase_sector(layout, polling, at)
     at += sector_size
   }
 }
@@ -415,6 +495,18 @@ fn Flash.touches_spare(self, address: Size, size: Size) -> Bool {
 fn read_range(layout: Geometry, address: Size, size: Size) -> List<u8> {
   require layout.holds(address, size)
 
+  // The range is read in order, a page at most at a time, and the result is what the chip answered.
+  claim before Bus.read(at, count) { is_next_read(layout, address, size, at, count) }
+  claim if succeeds { result.size == size and bytes_read() == size }
+  claim if succeeds {
+    every Bus.read(at, count) returned reply {
+      reply is :ok(stored)
+        and address <= at
+        and at + count <= address + result.size
+        and stored == result[at - address..at - address + count]
+    }
+  }
+
   var bytes = List<u8>()
   while bytes.size < size {
     at = address + bytes.size
@@ -426,6 +518,11 @@ fn read_range(layout: Geometry, address: Size, size: Size) -> List<u8> {
 
 fn program_piece(layout: Geometry, polling: Polling, address: Size, piece: [u8]) {
   require layout.holds(address, piece.size)
+  claim if succeeds {
+    has_settled() and programs_have_finished() and Bus.program.calls.size == 1
+  }
+
+  claim if fails Fault(fault) { has_happened_after(1, fault) }
 
   enable_writing(polling)
   send_program(address, piece)
@@ -435,6 +532,11 @@ fn program_piece(layout: Geometry, polling: Polling, address: Size, piece: [u8])
 
 fn erase_sector(layout: Geometry, polling: Polling, sector: Size) {
   require layout.holds(sector, layout.sector_size)
+  claim if succeeds {
+    has_settled() and erases_have_finished() and Bus.erase.calls.size == 1
+  }
+
+  claim if fails Fault(fault) { has_happened_after(1, fault) }
 
   enable_writing(polling)
   send_erase(sector)
@@ -610,6 +712,17 @@ fn pause(time: Duration) {
 
 // The claims above are written in terms of these definitions.
 
+spec fn Flash.overlaps_spare(self, address: Int, size: Int) -> Bool {
+  @spare is some(start)
+    and size > 0
+    and start < address + size
+    and address < start + 2 * @geometry.sector_size
+}
+
+spec fn Flash.is_in_spare(self, address: Int, size: Int) -> Bool {
+  @spare is some(start) and start <= address and address + size <= start + 2 * @geometry.sector_size
+}
+
 spec fn was_last_seen_idle() -> Bool { last Bus.status returned :ok(status) and not status.is_busy }
 
 spec fn was_last_seen_busy() -> Bool { last Bus.status returned :ok(status) and status.is_busy }
@@ -691,8 +804,24 @@ spec fn status_reads_due() -> Int {
   1 + Bus.write_enable.calls.size + operation_count() + Bus.pause.calls.size
 }
 
+// Holds between the operations of a helper that's called on an idle chip. Nothing has gone wrong,
+// and the latest operation was seen to finish.
+spec fn has_settled() -> Bool {
+  bus_has_worked()
+    and Bus.write_enable.calls.size == operation_count()
+    and Bus.status.calls.size + 1 == status_reads_due()
+    and (if operation_count() == 0 {
+      Bus.status never called
+    } else {
+      was_last_seen_idle() and was_last_seen_disabled()
+    })
+}
+
 // Whether the bus or the chip has done what the fault says.
-spec fn has_happened(fault: Fault) -> Bool {
+spec fn has_happened(fault: Fault) -> Bool { has_happened_after(0, fault) }
+
+// The same, for a helper, whose claims don't see the status read that its caller began with.
+spec fn has_happened_after(earlier_status_reads: Int, fault: Fault) -> Bool {
   match fault {
     :bus_failed(reason) => Bus.write_enable returned :failed(reason)
       or Bus.program returned :failed(reason)
@@ -718,22 +847,22 @@ spec fn has_happened(fault: Fault) -> Bool {
       or Bus.status returned :canceled
       or Bus.read returned :canceled
       or Bus.pause returned :canceled
-    :still_busy(_) => has_fresh_status() and was_last_seen_busy()
-    :not_enabled => has_fresh_status()
+    :still_busy(_) => has_fresh_status(earlier_status_reads) and was_last_seen_busy()
+    :not_enabled => has_fresh_status(earlier_status_reads)
       and was_last_seen_idle()
       and was_last_seen_disabled()
       and Bus.write_enable.calls.size == operation_count() + 1
-    :ignored => has_fresh_status()
+    :ignored => has_fresh_status(earlier_status_reads)
       and was_last_seen_idle()
       and was_last_seen_enabled()
       and 0 < operation_count() == Bus.write_enable.calls.size
-    :not_stored(_) => has_fresh_status() and operation_count() > 0
+    :not_stored(_) => has_fresh_status(earlier_status_reads) and operation_count() > 0
   }
 }
 
 // The bus has worked, and nothing has happened since the last status read.
-spec fn has_fresh_status() -> Bool {
-  bus_has_worked() and Bus.status.calls.size == status_reads_due()
+spec fn has_fresh_status(earlier_status_reads: Int) -> Bool {
+  bus_has_worked() and earlier_status_reads + Bus.status.calls.size == status_reads_due()
 }
 
 // In microseconds.

@@ -46,3 +46,7 @@ pub fn Geometry.piece_size(self, address: Size, remaining: Size) -> Size {
 pub spec fn Geometry.is_in_one_page(self, address: Int, size: Int) -> Bool {
   size > 0 and address / @page_size == (address + size - 1) / @page_size
 }
+
+pub spec fn Geometry.is_whole_sectors(self, address: Int, size: Int) -> Bool {
+  address % @sector_size == 0 and size % @sector_size == 0
+}

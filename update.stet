@@ -64,6 +64,28 @@ pub fn Flash.recover(edit self) -> Size? fails Fault uses Bus {
 // Refuses a range that touches the unfinished sector. The spare is read every time, since it may be
 // another driver that left it so.
 fn Flash.check_finished(self, address: Size, size: Size) {
+  // It only reads the spare, so a driver without one sends nothing here.
+  claim never uses Bus except [Bus.read]
+  claim before Bus.read(at, count) {
+    size > 0 and @is_in_spare(at, count) and @geometry.is_in_one_page(at, count)
+  }
+
+  claim if succeeds and size > 0 and @spare is not none { Journal.find_unfinished returned _ }
+  claim before Journal.find_unfinished(journal) { journal.record_sector == @spare }
+  claim if succeeds {
+    every Journal.find_unfinished returned found {
+      if found is some(record) { not @geometry.touches(address, size, record.sector) }
+    }
+  }
+
+  claim if fails Refusal(refusal) {
+    any Journal.find_unfinished returned some(record) {
+      refusal is :needs_recovery(sector)
+        and sector == record.sector
+        and @geometry.touches(address, size, sector)
+    }
+  }
+
   if size == 0 { return }
   journal = @journal() else return
   record = journal.find_unfinished() else return
@@ -88,6 +110,8 @@ fn Journal.can_change(self, sector: Size) -> Bool {
 // Returns the unfinished sector's new bytes. If the copy has gone bad, the checksum can't say
 // where.
 fn Journal.read_copy(self, record: Record) -> List<u8> {
+  claim if succeeds { result.size == @geometry.sector_size }
+
   var image = read_range(@geometry, @copy_sector(), @geometry.sector_size)
   image[0] = record.first_byte
   if crc.crc32(0, image) != record.checksum { fail Fault.not_stored(@copy_sector()) }
