@@ -336,7 +336,7 @@ fn write_range(layout: Geometry, polling: Polling, address: Size, bytes: [u8]) {
   while done < bytes.size {
     // The claims on where each piece starts, and on the reads, rest on these.
     invariant done == programmed_size() and bytes_read() == bytes.size + done
-    invariant has_settled()
+    invariant has_settled() and Bus.program.calls.flat_map(call => call.args.bytes) == bytes[..done]
 
     size = layout.piece_size(address + done, bytes.size - done)
     program_piece(layout, polling, address + done, bytes[done..done + size])
@@ -497,7 +497,8 @@ fn read_range(layout: Geometry, address: Size, size: Size) -> List<u8> {
 
   // The range is read in order, a page at most at a time, and the result is what the chip answered.
   claim before Bus.read(at, count) { is_next_read(layout, address, size, at, count) }
-  claim if succeeds { result.size == size and bytes_read() == size }
+  claim if succeeds { result.size == size }
+  claim if succeeds { bytes_read() == size }
   claim if succeeds {
     every Bus.read(at, count) returned reply {
       reply is :ok(stored)
@@ -506,6 +507,11 @@ fn read_range(layout: Geometry, address: Size, size: Size) -> List<u8> {
         and stored == result[at - address..at - address + count]
     }
   }
+
+  // It only reads, and stops at its first fault.
+  claim never uses Bus except [Bus.read]
+  claim before Bus.read { bus_has_worked() }
+  claim bus_has_worked() or fails Fault(_)
 
   var bytes = List<u8>()
   while bytes.size < size {
@@ -516,13 +522,41 @@ fn read_range(layout: Geometry, address: Size, size: Size) -> List<u8> {
   bytes
 }
 
+// The chip has to be idle, and is left so unless this fails.
 fn program_piece(layout: Geometry, polling: Polling, address: Size, piece: [u8]) {
   require layout.holds(address, piece.size)
-  claim if succeeds {
-    has_settled() and programs_have_finished() and Bus.program.calls.size == 1
+
+  // There's one write-enable, one program, and one read once that has finished.
+  claim never uses Bus.erase
+  claim Bus.write_enable.calls.size <= 1 and Bus.program.calls.size <= 1
+  claim before Bus.write_enable { Bus.status never called }
+  claim before Bus.program(at, bytes) {
+    at == address and bytes == piece and is_ready_for_operation()
   }
 
+  claim before Bus.read {
+    Bus.program called and programs_have_finished() and has_settled()
+  }
+
+  claim if succeeds {
+    Bus.program called and programs_have_finished() and has_settled()
+  }
+
+  claim if succeeds {
+    was_last_programmed(address, piece.size) and programs_were_read_back()
+  }
+
+  claim before Bus.status { bus_has_worked() }
+  claim before Bus.pause { bus_has_worked() }
   claim if fails Fault(fault) { has_happened_after(1, fault) }
+  claim if fails Fault.not_stored(wrong) {
+    last Bus.read(at, _) returned :ok(stored)
+      and at == address
+      and stored.size == piece.size
+      and address <= wrong < address + piece.size
+      and stored[wrong - at] != piece[wrong - at]
+      and stored[..wrong - at] == piece[..wrong - at]
+  }
 
   enable_writing(polling)
   send_program(address, piece)
@@ -530,12 +564,30 @@ fn program_piece(layout: Geometry, polling: Polling, address: Size, piece: [u8])
   check_programmed(layout, address, piece)
 }
 
+// The chip has to be idle, and is left so unless this fails.
 fn erase_sector(layout: Geometry, polling: Polling, sector: Size) {
   require layout.holds(sector, layout.sector_size)
-  claim if succeeds {
-    has_settled() and erases_have_finished() and Bus.erase.calls.size == 1
+
+  // There's one write-enable and one erase. Once that has finished, the sector is read in order.
+  claim never uses Bus.program
+  claim Bus.write_enable.calls.size <= 1 and Bus.erase.calls.size <= 1
+  claim before Bus.write_enable { Bus.status never called }
+  claim before Bus.erase(at) { at == sector and is_ready_for_operation() }
+  claim before Bus.read {
+    Bus.erase called and erases_have_finished() and has_settled()
   }
 
+  claim before Bus.read(at, count) { is_next_read(layout, sector, layout.sector_size, at, count) }
+  claim if succeeds {
+    Bus.erase called and erases_have_finished() and has_settled()
+  }
+
+  claim if succeeds {
+    bytes_read() == layout.sector_size and has_read_only_erased()
+  }
+
+  claim before Bus.status { bus_has_worked() }
+  claim before Bus.pause { bus_has_worked() }
   claim if fails Fault(fault) { has_happened_after(1, fault) }
 
   enable_writing(polling)
@@ -738,6 +790,10 @@ spec fn was_last_seen_disabled() -> Bool {
 // The status has been read since each write-enable, and the latch was then set.
 spec fn was_seen_to_enable() -> Bool {
   was_last_seen_enabled() and after Bus.write_enable returned _ { Bus.status called }
+}
+
+spec fn is_ready_for_operation() -> Bool {
+  bus_has_worked() and was_last_seen_idle() and Bus.write_enable called and was_seen_to_enable()
 }
 
 // The status has been read since each program, and the chip was then idle.

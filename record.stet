@@ -14,7 +14,7 @@ const body_size = 21
 pub const record_size = 2 * body_size
 
 pub fn Record.encode(self) -> List<u8> {
-  claim result.size == record_size
+  claim has_matching_halves(result)
 
   body = concat([tag, u64(@sector).be_bytes(), @checksum.be_bytes(), [@first_byte]])
   body + body.map(byte => ~byte)
@@ -23,6 +23,10 @@ pub fn Record.encode(self) -> List<u8> {
 // Returns none unless the bytes are all of a record.
 pub fn Record.decode(bytes: [u8]) -> Record? {
   require bytes.size == record_size
+  claim if result is not none { has_matching_halves(bytes) }
+  claim every record: Record {
+    if bytes == record.encode() { result == record }
+  }
 
   if not bytes.starts_with(tag) { return none }
   for at in 0..body_size {
@@ -31,4 +35,16 @@ pub fn Record.decode(bytes: [u8]) -> Record? {
 
   sector = try Size.of(bytes.load_be64(8))
   Record { sector, checksum: bytes.load_be32(16), first_byte: bytes[20] }
+}
+
+spec fn has_matching_halves(bytes: [u8]) -> Bool {
+  bytes.size == record_size and every at in 0..body_size { bytes[body_size + at] == ~bytes[at] }
+}
+
+// `torn` has a one bit wherever the record has, as it does however a program of the record or an
+// erase of it is cut short.
+pub proof fn is_whole_or_no_record(record: Record, torn: [u8]) {
+  require torn.size == record_size
+  require every at in 0..record_size { (torn[at] & record.encode()[at]) == record.encode()[at] }
+  claim torn == record.encode() or Record.decode(torn) is none
 }

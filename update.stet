@@ -28,6 +28,47 @@ fn Flash.journal(self) -> Journal? {
 pub fn Flash.update(edit self, address: Int, bytes: [u8]) fails Fault | Refusal uses Bus {
   require @spare is not none
 
+  // It recovers, and then hands over the range in order, with no gaps, a sector at a time.
+  claim never uses Bus except [Flash.recover, Journal.update_sector]
+  claim before Journal.update_sector(journal, at, piece) {
+    Flash.recover returned _
+      and journal.record_sector == old @spare
+      and has_updated(address, at)
+      and (at == address or at % old @geometry.sector_size == 0)
+      and at + piece.size <= address + bytes.size
+      and piece == bytes[at - address..at - address + piece.size]
+  }
+
+  claim if succeeds {
+    Flash.recover returned _ and has_updated(address, address + bytes.size)
+  }
+
+  // An update is refused only for a reason, and then it has sent nothing.
+  claim (fails Refusal.off_the_chip) == not @geometry.holds(address, bytes.size)
+  claim (fails Refusal.in_spare)
+    == (@geometry.holds(address, bytes.size) and @overlaps_spare(address, bytes.size))
+  claim if fails Refusal(refusal) {
+    refusal is :off_the_chip | :in_spare
+      and Bus.status never called
+      and Bus.write_enable never called
+  }
+
+  // It works only by these steps, each of which begins and ends with the chip idle. The first one
+  // to fail is the last.
+  claim never uses Bus except [wait_until_idle, read_range, program_piece, erase_sector]
+  claim before read_range(layout, _, _) { layout == old @geometry and is_ready_for_step() }
+  claim before program_piece(layout, _, at, piece) {
+    layout.is_in_one_page(at, piece.size) and layout == old @geometry and is_ready_for_step()
+  }
+
+  claim before erase_sector(layout, _, _) { layout == old @geometry and is_ready_for_step() }
+  claim no_step_has_failed() or fails Fault(_)
+
+  // It waits as the driver was told to, and leaves its settings alone.
+  claim never uses Bus.pause except [wait_until_idle]
+  claim before wait_until_idle(polling) { polling == old @polling }
+  claim identical(self, old self)
+
   journal = @journal() else panic("only a driver with a spare can update")
   if not @geometry.holds(address, bytes.size) { fail Refusal.off_the_chip }
   if @touches_spare(address, bytes.size) { fail Refusal.in_spare }
@@ -35,16 +76,10 @@ pub fn Flash.update(edit self, address: Int, bytes: [u8]) fails Fault | Refusal 
 
   var done = 0
   while done < bytes.size {
-    offset = (address + done) % @geometry.sector_size
-    sector = address + done - offset
-    size = min(bytes.size - done, @geometry.sector_size - offset)
-    var image = read_range(@geometry, sector, @geometry.sector_size)
-    if image[offset..offset + size] != bytes[done..done + size] {
-      image[offset..offset + size].copy_from(bytes[done..done + size])
-      journal.begin_change(sector, image)
-      journal.finish_change(sector, image)
-    }
+    invariant is_ready_for_step()
 
+    size = min(bytes.size - done, @geometry.sector_size - (address + done) % @geometry.sector_size)
+    journal.update_sector(address + done, bytes[done..done + size])
     done += size
   }
 }
@@ -53,6 +88,44 @@ pub fn Flash.update(edit self, address: Int, bytes: [u8]) fails Fault | Refusal 
 // returns none and changes nothing.
 pub fn Flash.recover(edit self) -> Size? fails Fault uses Bus {
   require @spare is not none
+
+  // It only changes the sector that the record names, to bytes that have the record's checksum.
+  claim never uses Bus except [
+    wait_until_idle,
+    Journal.find_unfinished,
+    Journal.read_copy,
+    Journal.finish_change,
+  ]
+  claim before Journal.finish_change(journal, sector, image) {
+    journal.record_sector == old @spare
+      and last Journal.find_unfinished returned some(record)
+      and sector == record.sector
+      and crc.crc32(0, image) == record.checksum
+  }
+
+  claim if succeeds { is_ready_for_step() }
+  claim if succeeds {
+    match result {
+      some(sector) => last Journal.finish_change(_, at, _) returned _ and at == sector
+      none => Journal.find_unfinished returned none and Bus.write_enable never called
+    }
+  }
+
+  // It works only by these steps, each of which begins and ends with the chip idle. The first one
+  // to fail is the last.
+  claim never uses Bus except [wait_until_idle, read_range, program_piece, erase_sector]
+  claim before read_range(layout, _, _) { layout == old @geometry and is_ready_for_step() }
+  claim before program_piece(layout, _, at, piece) {
+    layout.is_in_one_page(at, piece.size) and layout == old @geometry and is_ready_for_step()
+  }
+
+  claim before erase_sector(layout, _, _) { layout == old @geometry and is_ready_for_step() }
+  claim no_step_has_failed() or fails Fault(_)
+
+  // It waits as the driver was told to, and leaves its settings alone.
+  claim never uses Bus.pause except [wait_until_idle]
+  claim before wait_until_idle(polling) { polling == old @polling }
+  claim identical(self, old self)
 
   journal = @journal() else panic("only a driver with a spare can recover")
   _ = wait_until_idle(@polling)
@@ -93,9 +166,11 @@ fn Flash.check_finished(self, address: Size, size: Size) {
 }
 
 fn Journal.find_unfinished(self) -> Record? {
+  claim if succeeds and result is some(record) { @can_change(record.sector) }
+
   record = try Record.decode(read_range(@geometry, @record_sector, record_size))
   if not @can_change(record.sector) { return none }
-  if read_piece(@copy_sector(), 1)[0] == 0xff { return none }
+  if read_range(@geometry, @copy_sector(), 1)[0] == 0xff { return none }
   record
 }
 
@@ -111,6 +186,7 @@ fn Journal.can_change(self, sector: Size) -> Bool {
 // where.
 fn Journal.read_copy(self, record: Record) -> List<u8> {
   claim if succeeds { result.size == @geometry.sector_size }
+  claim if succeeds { crc.crc32(0, result) == record.checksum }
 
   var image = read_range(@geometry, @copy_sector(), @geometry.sector_size)
   image[0] = record.first_byte
@@ -118,9 +194,73 @@ fn Journal.read_copy(self, record: Record) -> List<u8> {
   image
 }
 
+// Stores a piece that's all in one sector.
+fn Journal.update_sector(self, address: Size, piece: [u8]) {
+  require piece.size <= @geometry.sector_size - address % @geometry.sector_size
+  require @can_change(address - address % @geometry.sector_size)
+
+  spec start = address % @geometry.sector_size
+
+  // The new bytes are the sector as it was read, with the piece laid over it, and they differ.
+  claim before Journal.begin_change(_, sector, image) {
+    last read_range(_, at, size) returned stored
+      and sector == address - start
+      and at == sector
+      and size == @geometry.sector_size
+      and image == stored[..start] + piece + stored[start + piece.size..]
+      and image != stored
+  }
+
+  // The sector is only changed once the spare holds those bytes.
+  claim never uses Bus except [read_range, Journal.begin_change, Journal.finish_change]
+  claim before Journal.finish_change(_, sector, image) {
+    last Journal.begin_change(_, at, saved) returned _ and at == sector and saved == image
+  }
+
+  claim Journal.begin_change.calls.size <= 1 and Journal.finish_change.calls.size <= 1
+  claim if succeeds {
+    Journal.finish_change returned _
+      or (Journal.begin_change never called
+        and last read_range(_, at, size) returned stored
+        and at == address - start
+        and size == @geometry.sector_size
+        and stored[start..start + piece.size] == piece)
+  }
+
+  claim if succeeds { is_still_ready() }
+
+  offset = address % @geometry.sector_size
+  sector = address - offset
+  var image = read_range(@geometry, sector, @geometry.sector_size)
+  if image[offset..offset + piece.size] == piece { return }
+  image[offset..offset + piece.size].copy_from(piece)
+  @begin_change(sector, image)
+  @finish_change(sector, image)
+}
+
 // Saves a sector's new bytes in the spare. It's unfinished from then on.
 fn Journal.begin_change(self, sector: Size, image: [u8]) {
   require image.size == @geometry.sector_size
+
+  // Only the spare is changed.
+  claim before Bus.program(at, piece) { @is_in_spare(at, piece.size) }
+  claim before Bus.erase(at) { at == @record_sector or at == @copy_sector() }
+
+  // The record is stored last, once all of the copy has been.
+  claim before Journal.store_sector(_, at, bytes) {
+    at == @copy_sector()
+      or (at == @record_sector
+        and bytes[..record_size]
+          == Record { sector, checksum: crc.crc32(0, image), first_byte: image[0] }.encode()
+        and last Journal.store_sector(_, earlier, saved) returned _
+        and earlier == @copy_sector()
+        and saved[0] != 0xff
+        and saved[1..] == image[1..])
+  }
+
+  claim if succeeds {
+    last Journal.store_sector(_, at, _) returned _ and at == @record_sector
+  }
 
   erased = List.filled(@geometry.sector_size, u8(0xff))
   if read_range(@geometry, @record_sector, record_size) != erased[..record_size] {
@@ -134,7 +274,18 @@ fn Journal.begin_change(self, sector: Size, image: [u8]) {
 }
 
 fn Journal.finish_change(self, sector: Size, image: [u8]) {
-  require image.size == @geometry.sector_size, @geometry.holds(sector, image.size)
+  require image.size == @geometry.sector_size, @can_change(sector)
+
+  // The record is only erased once the sector holds its new bytes, and nothing else is changed.
+  claim before Journal.store_sector(_, at, bytes) { at == sector and bytes == image }
+  claim before Bus.program(at, piece) { sector <= at and at + piece.size <= sector + image.size }
+  claim before Bus.erase(at) {
+    at == sector or (at == @record_sector and Journal.store_sector returned _)
+  }
+
+  claim if succeeds {
+    last erase_sector(_, _, at) returned _ and at == @record_sector
+  }
 
   @store_sector(sector, image)
   erase_sector(@geometry, @polling, @record_sector)
@@ -145,6 +296,41 @@ fn Journal.finish_change(self, sector: Size, image: [u8]) {
 fn Journal.store_sector(self, sector: Size, image: [u8]) {
   require image.size == @geometry.sector_size, @geometry.holds(sector, image.size)
 
+  // The sector is erased once at most, before any program, and just if it has to be.
+  claim before Bus.erase(at) {
+    at == sector
+      and Bus.erase never called
+      and Bus.program never called
+      and last read_range(_, from, _) returned stored
+      and from == sector
+      and not can_become(stored, image)
+  }
+
+  claim before Bus.program {
+    erase_sector returned _ or (last read_range returned stored and can_become(stored, image))
+  }
+
+  // Each program is in one page, and has the image's bytes for that place.
+  claim before Bus.program(at, piece) {
+    @geometry.is_in_one_page(at, piece.size)
+      and sector <= at
+      and at + piece.size <= sector + image.size
+      and piece == image[at - sector..at - sector + piece.size]
+  }
+
+  // Each byte was read back from a program, or else was right without one.
+  claim if succeeds {
+    last read_range(_, from, _) returned stored
+      and from == sector
+      and stored.size == image.size
+      and every index in 0..image.size {
+        was_programmed(sector + index)
+          or image[index] == if erase_sector returned _ { 0xff } else { stored[index] }
+      }
+  }
+
+  claim if succeeds { is_still_ready() }
+
   var stored = read_range(@geometry, sector, image.size)
   if find_conflict(stored, image) is not none {
     erase_sector(@geometry, @polling, sector)
@@ -153,6 +339,11 @@ fn Journal.store_sector(self, sector: Size, image: [u8]) {
 
   var done = 0
   while done < image.size {
+    invariant is_still_ready()
+    invariant done <= image.size and every index in 0..done {
+      was_programmed(sector + index) or image[index] == stored[index]
+    }
+
     end = done + @geometry.piece_size(sector + done, image.size - done)
     if stored[done..end] != image[done..end] {
       program_piece(@geometry, @polling, sector + done, image[done..end])
@@ -160,4 +351,35 @@ fn Journal.store_sector(self, sector: Size, image: [u8]) {
 
     done = end
   }
+}
+
+spec fn Journal.is_in_spare(self, address: Int, size: Int) -> Bool {
+  @record_sector <= address and address + size <= @record_sector + 2 * @geometry.sector_size
+}
+
+spec fn was_programmed(address: Int) -> Bool {
+  any program_piece(_, _, at, piece) returned _ { at <= address < at + piece.size }
+}
+
+// The pieces of an update that began at `start` have got as far as `end`.
+spec fn has_updated(start: Int, end: Int) -> Bool {
+  if Journal.update_sector never called {
+    end == start
+  } else {
+    last Journal.update_sector(_, at, piece) returned _ and end == at + piece.size
+  }
+}
+
+spec fn no_step_has_failed() -> Bool {
+  wait_until_idle never failed
+    and read_range never failed
+    and program_piece never failed
+    and erase_sector never failed
+}
+
+spec fn is_ready_for_step() -> Bool { no_step_has_failed() and was_last_seen_idle() }
+
+// The same, for a helper that's called on an idle chip, and may not read its status.
+spec fn is_still_ready() -> Bool {
+  no_step_has_failed() and (Bus.status never called or was_last_seen_idle())
 }
