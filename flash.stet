@@ -329,6 +329,9 @@ fn write_range(layout: Geometry, polling: Polling, address: Size, bytes: [u8]) {
     }
   }
 
+  // It stops at its first fault.
+  claim before Bus.read { bus_has_worked() }
+
   // The whole range is checked before any of it is programmed, so that a refusal changes nothing.
   check_programmable(layout, address, bytes)
 
@@ -469,6 +472,9 @@ fn erase_range(layout: Geometry, polling: Polling, address: Size, size: Size) {
       and every index in 0..wrong - at { stored[index] == 0xff }
   }
 
+  // It stops at its first fault, and reports that one.
+  claim before Bus.read { bus_has_worked() }
+  claim before Bus.pause { bus_has_worked() }
   claim if fails Fault(fault) { has_happened_after(1, fault) }
 
   sector_size = layout.sector_size
