@@ -329,8 +329,15 @@ fn write_range(layout: Geometry, polling: Polling, address: Size, bytes: [u8]) {
     }
   }
 
-  // It stops at its first fault.
+  // It stops at its first fault, and reports that one.
+  claim before Bus.status {
+    bus_has_worked() and Bus.status.calls.size + 2 == status_reads_due()
+  }
+
+  claim before Bus.pause { bus_has_worked() and was_last_seen_busy() }
   claim before Bus.read { bus_has_worked() }
+  claim bus_has_worked() or fails Fault(_)
+  claim if fails Fault(fault) { has_happened_after(1, fault) }
 
   // The whole range is checked before any of it is programmed, so that a refusal changes nothing.
   check_programmable(layout, address, bytes)
@@ -473,8 +480,13 @@ fn erase_range(layout: Geometry, polling: Polling, address: Size, size: Size) {
   }
 
   // It stops at its first fault, and reports that one.
+  claim before Bus.status {
+    bus_has_worked() and Bus.status.calls.size + 2 == status_reads_due()
+  }
+
+  claim before Bus.pause { bus_has_worked() and was_last_seen_busy() }
   claim before Bus.read { bus_has_worked() }
-  claim before Bus.pause { bus_has_worked() }
+  claim bus_has_worked() or fails Fault(_)
   claim if fails Fault(fault) { has_happened_after(1, fault) }
 
   sector_size = layout.sector_size
@@ -552,8 +564,11 @@ fn program_piece(layout: Geometry, polling: Polling, address: Size, piece: [u8])
     was_last_programmed(address, piece.size) and programs_were_read_back()
   }
 
-  claim before Bus.status { bus_has_worked() }
-  claim before Bus.pause { bus_has_worked() }
+  claim before Bus.status {
+    bus_has_worked() and Bus.status.calls.size + 2 == status_reads_due()
+  }
+
+  claim before Bus.pause { bus_has_worked() and was_last_seen_busy() }
   claim if fails Fault(fault) { has_happened_after(1, fault) }
   claim if fails Fault.not_stored(wrong) {
     last Bus.read(at, _) returned :ok(stored)
@@ -592,8 +607,11 @@ fn erase_sector(layout: Geometry, polling: Polling, sector: Size) {
     bytes_read() == layout.sector_size and has_read_only_erased()
   }
 
-  claim before Bus.status { bus_has_worked() }
-  claim before Bus.pause { bus_has_worked() }
+  claim before Bus.status {
+    bus_has_worked() and Bus.status.calls.size + 2 == status_reads_due()
+  }
+
+  claim before Bus.pause { bus_has_worked() and was_last_seen_busy() }
   claim if fails Fault(fault) { has_happened_after(1, fault) }
 
   enable_writing(polling)

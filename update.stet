@@ -159,6 +159,10 @@ fn Flash.check_finished(self, address: Size, size: Size) {
     }
   }
 
+  // It stops at its first fault.
+  claim before Bus.read { bus_has_worked() }
+  claim bus_has_worked() or fails Fault(_)
+
   if size == 0 { return }
   journal = @journal() else return
   record = journal.find_unfinished() else return
