@@ -530,6 +530,7 @@ fn read_range(layout: Geometry, address: Size, size: Size) -> List<u8> {
   claim never uses Bus except [Bus.read]
   claim before Bus.read { bus_has_worked() }
   claim bus_has_worked() or fails Fault(_)
+  claim if fails Fault(fault) { is_bus_fault(fault) }
 
   var bytes = List<u8>()
   while bytes.size < size {
@@ -579,6 +580,12 @@ fn program_piece(layout: Geometry, polling: Polling, address: Size, piece: [u8])
       and stored[..wrong - at] == piece[..wrong - at]
   }
 
+  claim if succeeds {
+    programmed_size() == piece.size and bytes_read() == piece.size
+  }
+
+  claim if succeeds { Bus.program.calls.flat_map(call => call.args.bytes) == piece }
+
   enable_writing(polling)
   send_program(address, piece)
   wait_until_finished(polling)
@@ -613,6 +620,12 @@ fn erase_sector(layout: Geometry, polling: Polling, sector: Size) {
 
   claim before Bus.pause { bus_has_worked() and was_last_seen_busy() }
   claim if fails Fault(fault) { has_happened_after(1, fault) }
+  claim if fails Fault.not_stored(wrong) {
+    last Bus.read(at, _) returned :ok(stored)
+      and at <= wrong < at + stored.size
+      and stored[wrong - at] != 0xff
+      and every index in 0..wrong - at { stored[index] == 0xff }
+  }
 
   enable_writing(polling)
   send_erase(sector)
@@ -768,6 +781,8 @@ fn read_status() -> Status {
 }
 
 fn read_piece(address: Size, size: Size) -> List<u8> {
+  claim if succeeds { result.size == size }
+
   match Bus.read(address, size) {
     :ok(bytes) if bytes.size == size => bytes
     :failed(reason) => fail Fault.bus_failed(reason)
@@ -938,6 +953,11 @@ spec fn has_happened_after(earlier_status_reads: Int, fault: Fault) -> Bool {
       and 0 < operation_count() == Bus.write_enable.calls.size
     :not_stored(_) => has_fresh_status(earlier_status_reads) and operation_count() > 0
   }
+}
+
+// The bus itself has done what the fault says, and not the chip.
+spec fn is_bus_fault(fault: Fault) -> Bool {
+  fault is :bus_failed(_) | :bad_reply | :timed_out | :canceled and has_happened(fault)
 }
 
 // The bus has worked, and nothing has happened since the last status read.

@@ -13,11 +13,18 @@ const body_size = 21
 
 pub const record_size = 2 * body_size
 
-pub fn Record.encode(self) -> List<u8> {
-  claim has_matching_halves(result)
+pub fn Record.encode(self) -> [u8; record_size] {
+  claim result.starts_with(tag) and has_matching_halves(result)
+  claim result.load_be64(8) == @sector and result.load_be32(16) == @checksum
+  claim result[20] == @first_byte
 
-  body = concat([tag, u64(@sector).be_bytes(), @checksum.be_bytes(), [@first_byte]])
-  body + body.map(byte => ~byte)
+  var bytes: [u8; record_size] = [0; record_size]
+  bytes[..8].copy_from(tag)
+  bytes.store_be64(8, u64(@sector))
+  bytes.store_be32(16, @checksum)
+  bytes[20] = @first_byte
+  for at in 0..body_size { bytes[body_size + at] = ~bytes[at] }
+  bytes
 }
 
 // Returns none unless the bytes are all of a record.

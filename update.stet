@@ -162,6 +162,7 @@ fn Flash.check_finished(self, address: Size, size: Size) {
   // It stops at its first fault.
   claim before Bus.read { bus_has_worked() }
   claim bus_has_worked() or fails Fault(_)
+  claim if fails Fault(fault) { is_bus_fault(fault) }
 
   if size == 0 { return }
   journal = @journal() else return
@@ -231,7 +232,14 @@ fn Journal.update_sector(self, address: Size, piece: [u8]) {
         and stored[start..start + piece.size] == piece)
   }
 
-  claim if succeeds { is_still_ready() }
+  // Each step begins with the chip idle, and the first one to fail is the last.
+  claim before read_range(layout, _, _) { layout == @geometry and is_still_ready() }
+  claim before program_piece(layout, _, at, bytes) {
+    layout == @geometry and layout.is_in_one_page(at, bytes.size) and is_still_ready()
+  }
+
+  claim before erase_sector(layout, _, _) { layout == @geometry and is_still_ready() }
+  claim if succeeds { is_still_ready() } else { fails Fault(_) }
 
   offset = address % @geometry.sector_size
   sector = address - offset
@@ -273,8 +281,11 @@ fn Journal.begin_change(self, sector: Size, image: [u8]) {
   }
 
   record = Record { sector, checksum: crc.crc32(0, image), first_byte: image[0] }
-  @store_sector(@copy_sector(), concat([[copy_marker], image[1..]]))
-  @store_sector(@record_sector, concat([record.encode(), erased[record_size..]]))
+  var marked_copy = copy image, padded_record = erased
+  marked_copy[0] = copy_marker
+  padded_record[..record_size].copy_from(record.encode())
+  @store_sector(@copy_sector(), marked_copy)
+  @store_sector(@record_sector, padded_record)
 }
 
 fn Journal.finish_change(self, sector: Size, image: [u8]) {
@@ -333,7 +344,14 @@ fn Journal.store_sector(self, sector: Size, image: [u8]) {
       }
   }
 
-  claim if succeeds { is_still_ready() }
+  // Each step begins with the chip idle, and the first one to fail is the last.
+  claim before read_range(layout, _, _) { layout == @geometry and is_still_ready() }
+  claim before program_piece(layout, _, at, bytes) {
+    layout == @geometry and layout.is_in_one_page(at, bytes.size) and is_still_ready()
+  }
+
+  claim before erase_sector(layout, _, _) { layout == @geometry and is_still_ready() }
+  claim if succeeds { is_still_ready() } else { fails Fault(_) }
 
   var stored = read_range(@geometry, sector, image.size)
   if find_conflict(stored, image) is not none {
