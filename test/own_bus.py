@@ -250,6 +250,13 @@ class SimulatedBus(unittest.TestCase):
         ])
 
 
+class LargeChip(unittest.TestCase):
+    def test_all_of_a_large_chip_is_updated(self):
+        self.assertEqual(run(build("large")), [
+            "stored: true, most erases of a sector: 1, of a spare sector: 4094",
+        ])
+
+
 class Misuses(unittest.TestCase):
     def test_a_driver_cannot_be_copied_shared_or_resized(self):
         # Each is checked alone, since stet reports errors that are alike as one.

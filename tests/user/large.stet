@@ -1,0 +1,52 @@
+// Updates every byte outside the spare of a 16 MiB chip in memory, in one call.
+import acme/flash { Bus, Flash, Geometry, Status }
+
+const layout = Geometry { page_size: 256, sector_size: 4096, size: 16 << 20 }
+const spare = layout.size - 2 * layout.sector_size
+
+type MemoryBus { memory: List<u8>, erases: List<Int>, is_write_enabled: Bool = false }
+
+MemoryBus is Bus {
+  fn write_enable(edit self) -> Bus.write_enable {
+    @is_write_enabled = true
+    :done
+  }
+
+  fn program(edit self, address: Size, bytes: [u8]) -> Bus.program {
+    for index, byte in bytes { @memory[address + index] &= byte }
+    @is_write_enabled = false
+    :done
+  }
+
+  fn erase(edit self, address: Size) -> Bus.erase {
+    @memory[address..address + layout.sector_size].fill(0xff)
+    @erases[address / layout.sector_size] += 1
+    @is_write_enabled = false
+    :done
+  }
+
+  fn status(self) -> Bus.status {
+    :ok(Status { is_busy: false, is_write_enabled: @is_write_enabled })
+  }
+
+  fn read(self, address: Size, size: Size) -> Bus.read {
+    :ok(copy @memory[address..address + size])
+  }
+
+  fn pause(self, _time: Duration) -> Bus.pause { :done }
+}
+
+fn main() {
+  var chip = Flash.new(layout, spare: spare)
+  var bus = MemoryBus { memory: List.filled(layout.size, u8(0)), erases: List.filled(4096, 0) }
+  bus.memory[spare..].fill(0xff)
+  bytes = List.filled_by(spare, index => u8(index % 251))
+  with Bus = edit bus { chip.update(0, bytes) }
+
+  is_stored = bus.memory[..spare] == bytes
+  most = bus.erases[..4094].max() else 0
+  most_in_spare = max(bus.erases[4094], bus.erases[4095])
+  Console.print(
+    "stored: {is_stored}, most erases of a sector: {most}, of a spare sector: {most_in_spare}",
+  )
+}
