@@ -36,5 +36,8 @@ None.
 - Refusals rank in this order: `off_the_chip`, `not_whole_sectors`, `in_spare`, `needs_recovery`, `needs_erase`. An update that's refused doesn't recover, and reads, writes and erases never do.
 - A sector is unfinished from when the spare holds all of its new bytes until the spare has been cleared, even if the sector itself is untouched or already right. Recovering always gives it the new bytes.
 - A driver remembers nothing between calls, so it sees a sector that another driver left unfinished.
+- Updating or recovering without a spare is my mistake, and panics as a bad geometry does. It isn't a refusal.
+- If the spare's copy of an unfinished sector goes bad, recovering fails with `not_stored` at the start of the spare's second sector, and changes nothing. The sector stays unfinished.
+- Rules 11 and 12 need every driver of a chip to have the same spare. What one without it does to an unfinished sector can't be told from a cut.
 - The spare may be read, and old data in it stays until an update has a sector to change.
 - The fake counts only the programs and erases that it accepts, both toward a power cut and in its counts of erases. An erase that's cut counts, however little of it was done. The transfer that's cut fails too, and a pause never does.
