@@ -47,6 +47,6 @@ fn main() {
   most = bus.erases[..4094].max() else 0
   most_in_spare = max(bus.erases[4094], bus.erases[4095])
   Console.print(
-    "stored: {is_stored}, most erases of a sector: {most}, of a spare sector: {most_in_spare}",
+    "stored: {is_stored}, most erases of a sector: {most}, of a spare sector: {most_in_spare}"
   )
 }
