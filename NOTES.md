@@ -17,6 +17,8 @@ None.
 11. Wherever an update or a recovery is cut short, once I've recovered, each sector outside the spare holds exactly its old bytes or exactly its new ones. Until then, no read gives me a mixture.
 12. Recovering never undoes a call that I was told had worked.
 13. A driver without a spare sends nothing on a spare's account, and can't update or recover.
+14. A read never changes the chip. It sends no write-enable, and an unfinished sector stays unfinished.
+15. I can't write or erase an unfinished sector until I've recovered it.
 
 ## Other rules
 - A write is judged by what the bytes hold now, and not by whether their sector was once erased. It may go over stored bytes without an erase if it only turns ones to zeros, or changes nothing.
@@ -33,11 +35,12 @@ None.
 - On a missing chip whose data line is low, a write of anything but zeros is refused as `needs_erase`. A write of zeros, or an erase, fails with `not_enabled`.
 - The fake shows its latch as set whenever it's busy, and as clear once that ends, even if a test starts or ends the operation by setting `busy_for`.
 - An update goes through its sectors in address order, and one that's already right costs no program or erase. A sector is erased only if a zero bit has to become one. Pages are programmed whole, and only if they're wrong.
-- Refusals rank in this order: `off_the_chip`, `not_whole_sectors`, `in_spare`, `needs_recovery`, `needs_erase`. An update that's refused doesn't recover, and reads, writes and erases never do.
+- Refusals rank in this order: `off_the_chip`, `not_whole_sectors`, `in_spare`, `needs_recovery`, `needs_erase`. A read is only ever refused as `off_the_chip`. An update that's refused doesn't recover, and reads, writes and erases never do.
 - A sector is unfinished from when the spare holds all of its new bytes until the spare has been cleared, even if the sector itself is untouched or already right. Recovering always gives it the new bytes.
+- A read of an unfinished sector gives those new bytes, from the spare's copy, whatever the sector itself holds. That keeps rule 11, and a recovery changes nothing that I've read outside the spare.
 - A driver remembers nothing between calls, so it sees a sector that another driver left unfinished.
 - Updating or recovering without a spare is my mistake, and panics as a bad geometry does. It isn't a refusal.
-- If the spare's copy of an unfinished sector goes bad, recovering fails with `not_stored` at the start of the spare's second sector, and changes nothing. The sector stays unfinished.
+- If the spare's copy of an unfinished sector goes bad, recovering fails with `not_stored` at the start of the spare's second sector, and changes nothing. So does a read that touches the sector, even if its own bytes of the copy are good, since the checksum can't say which are. The sector stays unfinished.
 - Rules 11 and 12 need every driver of a chip to have the same spare. What one without it does to an unfinished sector can't be told from a cut.
 - The spare may be read, and old data in it stays until an update has a sector to change.
 - The fake counts only the programs and erases that it accepts, both toward a power cut and in its counts of erases. An erase that's cut counts, however little of it was done. The transfer that's cut fails too, and a pause never does.
