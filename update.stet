@@ -134,8 +134,7 @@ pub fn Flash.recover(edit self) -> Size? fails Fault uses Bus {
   record.sector
 }
 
-// Refuses a range that touches the unfinished sector. The spare is read every time, since it may be
-// another driver that left it so.
+// Refuses a range that touches the unfinished sector.
 fn Flash.check_finished(self, address: Size, size: Size) {
   // It only reads the spare, so a driver without one sends nothing here.
   claim never uses Bus except [Bus.read]
@@ -164,10 +163,17 @@ fn Flash.check_finished(self, address: Size, size: Size) {
   claim bus_has_worked() or fails Fault(_)
   claim if fails Fault(fault) { is_bus_fault(fault) }
 
-  if size == 0 { return }
   journal = @journal() else return
-  record = journal.find_unfinished() else return
-  if @geometry.touches(address, size, record.sector) { fail Refusal.needs_recovery(record.sector) }
+  record = journal.find_unfinished_in(address, size) else return
+  fail Refusal.needs_recovery(record.sector)
+}
+
+// Returns the unfinished sector's record if the range touches that sector. The spare is read every
+// time, since it may be another driver that left it so.
+fn Journal.find_unfinished_in(self, address: Size, size: Size) -> Record? {
+  if size == 0 { return none }
+  record = try @find_unfinished()
+  if @geometry.touches(address, size, record.sector) { record } else { none }
 }
 
 fn Journal.find_unfinished(self) -> Record? {
