@@ -117,42 +117,44 @@ pub fn Flash.new(
 }
 
 // Returns the `size` bytes that start at `address`. It asks the bus for a page at most at a time.
+// An unfinished sector reads as it will once it has been recovered, and stays unfinished.
 pub fn Flash.read(edit self, address: Int, size: Int) -> List<u8> fails Fault | Refusal uses Bus {
   claim before Bus.read { was_last_seen_idle() }
   claim never uses Bus except [Bus.status, Bus.read, Bus.pause]
 
-  // Apart from looking in the spare, it only reads the range, and returns what it found.
-  claim never uses Bus.read except [Flash.check_finished, read_range]
+  // Apart from looking in the spare, it only reads the range.
+  claim never uses Bus.read except [read_range]
   claim before Bus.read(at, count) {
     (address <= at and at + count <= address + size) or (old self).is_in_spare(at, count)
   }
 
   claim before read_range(layout, at, count) {
     layout == old @geometry
-      and (Flash.check_finished never returned _ or (at == address and count == size))
+      and ((at == address and count == size) or (size > 0 and (old self).is_in_spare(at, count)))
   }
 
+  // Without a spare, it returns what it found there. With one, `read_as_recovered` does the work.
   claim if old @spare is none { read_range.calls.size <= 1 }
-  claim if succeeds {
+  claim if succeeds and old @spare is none {
     last read_range(_, at, count) returned stored
       and at == address
       and count == size
       and stored == result
   }
 
-  // It succeeds only if the range doesn't touch an unfinished sector.
-  claim before Flash.check_finished(chip, at, count) {
-    identical(chip, old self) and at == address and count == size
+  claim if succeeds and old @spare is not none {
+    last Journal.read_as_recovered(journal, at, count) returned bytes
+      and journal.geometry == old @geometry
+      and journal.record_sector == old @spare
+      and at == address
+      and count == size
+      and bytes == result
   }
 
-  claim if succeeds { Flash.check_finished returned _ }
-
-  // A read is refused only for a reason. If it's off the chip, nothing has been sent.
+  // A read is refused only if it's off the chip, and then nothing has been sent.
   claim (fails Refusal.off_the_chip) == not (old @geometry).holds(address, size)
   claim if fails Refusal.off_the_chip { Bus.status never called and Bus.read never called }
-  claim if fails Refusal(refusal) {
-    refusal is :off_the_chip or Flash.check_finished failed Refusal(refusal)
-  }
+  claim if fails Refusal(refusal) { refusal is :off_the_chip }
 
   // The call stops at its first fault, and reports that one.
   claim before Bus.status { bus_has_worked() }
@@ -161,7 +163,7 @@ pub fn Flash.read(edit self, address: Int, size: Int) -> List<u8> fails Fault | 
   claim before Bus.status { Bus.status.calls.size + 1 == status_reads_due() }
   claim before Bus.pause { was_last_seen_busy() }
   claim bus_has_worked() or fails Fault(_)
-  claim if fails Fault(fault) { has_happened(fault) }
+  claim if fails Fault(fault) { has_happened(fault) or is_bad_copy(fault) }
 
   // It waits as the driver was told to, and leaves those settings and the geometry alone.
   claim never uses Bus.pause except [wait_until_idle]
@@ -171,8 +173,8 @@ pub fn Flash.read(edit self, address: Int, size: Int) -> List<u8> fails Fault | 
 
   if not @geometry.holds(address, size) { fail Refusal.off_the_chip }
   _ = wait_until_idle(@polling)
-  @check_finished(address, size)
-  read_range(@geometry, address, size)
+  journal = @journal() else return read_range(@geometry, address, size)
+  journal.read_as_recovered(address, size)
 }
 
 // Stores `bytes` at `address`, a page at a time, and reads each piece back once the chip has

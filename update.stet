@@ -134,6 +134,20 @@ pub fn Flash.recover(edit self) -> Size? fails Fault uses Bus {
   record.sector
 }
 
+// Returns the range as a recovery would leave it. The unfinished sector may hold a mixture, so its
+// bytes come from the spare's copy.
+fn Journal.read_as_recovered(self, address: Size, size: Size) -> List<u8> {
+  require @geometry.holds(address, size)
+
+  record = @find_unfinished_in(address, size) else return read_range(@geometry, address, size)
+  image = @read_copy(record)
+  var bytes = read_range(@geometry, address, size)
+  start = max(address, record.sector)
+  end = min(address + size, record.sector + image.size)
+  bytes[start - address..end - address].copy_from(image[start - record.sector..end - record.sector])
+  bytes
+}
+
 // Refuses a range that touches the unfinished sector.
 fn Flash.check_finished(self, address: Size, size: Size) {
   // It only reads the spare, so a driver without one sends nothing here.
@@ -171,6 +185,8 @@ fn Flash.check_finished(self, address: Size, size: Size) {
 // Returns the unfinished sector's record if the range touches that sector. The spare is read every
 // time, since it may be another driver that left it so.
 fn Journal.find_unfinished_in(self, address: Size, size: Size) -> Record? {
+  claim if succeeds and result is some(record) { @geometry.touches(address, size, record.sector) }
+
   if size == 0 { return none }
   record = try @find_unfinished()
   if @geometry.touches(address, size, record.sector) { record } else { none }
@@ -383,6 +399,10 @@ fn Journal.store_sector(self, sector: Size, image: [u8]) {
 
 spec fn Journal.is_in_spare(self, address: Int, size: Int) -> Bool {
   @record_sector <= address and address + size <= @record_sector + 2 * @geometry.sector_size
+}
+
+spec fn is_bad_copy(fault: Fault) -> Bool {
+  fault is :not_stored(at) and Journal.read_copy failed Fault.not_stored(at)
 }
 
 spec fn was_programmed(address: Int) -> Bool {

@@ -170,15 +170,21 @@ fn after_each_cut(
   }
 }
 
-fn expect_either_volume(edit chip: Flash) {
-  seen: List<u8>? = chip.read(0, spare) catch Refusal.needs_recovery(0) { none }
-  unfinished = chip.recover()
-  expect if seen is some(bytes) {
-    unfinished is none and bytes == Bus.memory[..spare]
-  } else {
-    unfinished == 0
-  }
+// The write would change nothing, so it only shows whether sector 0 has to be recovered first.
+fn refuses_a_write(edit chip: Flash) -> Bool {
+  chip.write(2000, [0xff]) catch Refusal.needs_recovery(0) { return true }
+  false
+}
 
+fn expect_either_volume(edit chip: Flash) {
+  write_enables = Bus.write_enable.calls.size
+  seen = chip.read(0, spare)
+  expect Bus.write_enable.calls.size == write_enables
+
+  is_refused = refuses_a_write(edit chip)
+  unfinished = chip.recover()
+  expect unfinished == if is_refused { 0 } else { none }
+  expect seen == Bus.memory[..spare]
   expect Bus.memory[..spare] == settings("4")
     or (unfinished is none and Bus.memory[..spare] == settings("3"))
 }
@@ -227,11 +233,11 @@ fn cut_the_change_in_its_erase() {
   expect Bus.memory[..8] != "volume=3".bytes and Bus.memory[..8].any(byte => byte != 0xff)
 }
 
-test "an unfinished sector is out of reach until it's recovered, and the others aren't" {
+test "an unfinished sector can't be changed until it's recovered, and the others can" {
   cut_the_change_in_its_erase()
   var chip = new_driver()
   var write_enables = Bus.write_enable.calls.size
-  expect chip.read(1000, 10) fails Refusal.needs_recovery(0)
+  expect chip.read(1000, 10) == "serial=A17".bytes
   expect chip.write(2000, "x") fails Refusal.needs_recovery(0)
   expect chip.erase(0, 4096) fails Refusal.needs_recovery(0)
   expect Bus.write_enable.calls.size == write_enables
@@ -247,12 +253,12 @@ test "an unfinished sector is out of reach until it's recovered, and the others 
   expect Bus.write_enable.calls.size == write_enables
 }
 
-test "a range is refused if any byte of it is in the unfinished sector" {
+test "a write or an erase is refused if any byte of it is in the unfinished sector" {
   var chip = new_driver()
   expect chip.read(8192, 1) succeeds  // What this driver saw mustn't be remembered.
   expect is_cut(3, :nothing, (edit other) => other.update(8192, "y"))
-  expect chip.read(each(8191, 12_287), 2) fails Refusal.needs_recovery(8192)
-  expect chip.read(0, 65_536) fails Refusal.needs_recovery(8192)
+  expect chip.read(8191, 2) == [0xff, 'y'] and chip.read(12_287, 2) == [0xff, 0xff]
+  expect chip.read(0, 65_536) == concat([Bus.memory[..8192], "y", Bus.memory[8193..]])
   expect chip.write(each(8191, 12_287), [0, 0]) fails Refusal.needs_recovery(8192)
   expect chip.erase(4096, 12_288) fails Refusal.needs_recovery(8192)
 
@@ -299,6 +305,8 @@ test "a copy that has gone bad isn't taken for the sector's new bytes" {
   before = copy Bus.memory
   var chip = new_driver()
   expect chip.recover() fails Fault.not_stored(61_440)
+  expect chip.read(each(0, 1000, 4095), 2) fails Fault.not_stored(61_440)
+  expect chip.read(0, 0) == [] and chip.read(4096, 61_440) == before[4096..]
   expect Bus.memory == before
 }
 

@@ -259,14 +259,16 @@ test "an update on a flawed chip succeeds only if it's stored, and a mixture is 
     stick(flaws.stuck_bits)
     before = copy Bus.memory[..64]
     wanted = concat([before[..40], [new_byte], before[41..]])
-    with Bus = edit flaws {
-      reported = reported_by(() => chip.update(40, [new_byte]))
-      seen: List<u8>? = chip.read(0, 64) catch Refusal.needs_recovery(0) { none }
-      expect seen == wanted or (reported is not none and (seen == before or seen is none))
-      if reported_by(() => { _ = chip.recover() }) is none {
-        expect chip.read(0, 64) == (seen else wanted)
-      }
+    reported = with Bus = edit flaws { reported_by(() => chip.update(40, [new_byte])) }
+    seen = chip.read(0, 64)
+    expect seen == wanted or (reported is not none and seen == before)
+
+    unrecovered = with Bus = edit flaws {
+      reported_by(() => { _ = chip.recover() })
     }
+
+    expect if reported is none or unrecovered is none { Bus.memory[..64] == seen }
+    expect chip.read(0, 64) == seen
   }
 }
 
@@ -289,7 +291,8 @@ test "a worn sector blocks updates until it's given up on, by erasing the spare"
     expect chip.update(7, "4") fails Fault.not_stored(7)
     expect chip.recover() fails Fault.not_stored(7)
     expect chip.update(4096, "y") fails Fault.not_stored(7)
-    expect chip.read(0, 8) fails Refusal.needs_recovery(0)
+    expect chip.write(8, "x") fails Refusal.needs_recovery(0)
+    expect chip.read(7, 1) == "4".bytes
 
     var plain = Flash.new(fake_geometry)
     plain.erase(57_344, 8192)

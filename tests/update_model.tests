@@ -128,13 +128,12 @@ fn expect_refused(expected: Refusal, call: fn() fails Fault | Refusal) {
   expect Bus.write_enable.calls.size == write_enables
 }
 
-// Returns none if the sector has to be recovered first.
-fn Model.read(self, sector: Size) -> List<u8>? {
-  var chip = @driver()
-  chip.read(sector, sector_size) catch Refusal.needs_recovery(address) {
-    expect address == sector
-    none
-  }
+// Returns what a recovery would report and leave, which it finds out on a second chip.
+fn Model.rehearse_recovery(self) -> (Size?, List<u8>) {
+  var twin = FakeChip.new(@geometry), chip = @driver()
+  twin.memory = Bus.memory
+  reported = with Bus = edit twin { chip.recover() }
+  (reported, twin.memory)
 }
 
 fn Model.recover(edit self, cut: Cut?) {
@@ -149,7 +148,7 @@ fn Model.recover(edit self, cut: Cut?) {
   was_cut = not Bus.has_power
   restore(cut, witness)
   expect @unfinished is not none or Bus.write_enable.calls.size == write_enables
-  if not (was_cut and @unfinished is some(sector) and @read(sector) is none) { @unfinished = none }
+  if not (was_cut and @rehearse_recovery().0 == @unfinished) { @unfinished = none }
 }
 
 fn Model.update(edit self, address: Size, bytes: [u8], cut: Cut?) {
@@ -165,7 +164,7 @@ fn Model.update(edit self, address: Size, bytes: [u8], cut: Cut?) {
   expect has_worked == Bus.has_power
   restore(cut, witness)
   @cells = if has_worked { wanted } else { @outcome_of_cut(wanted) }
-  @unfinished = if has_worked { none } else { @sectors().first_where(at => @read(at) is none) }
+  @unfinished = if has_worked { none } else { @rehearse_recovery().0 }
 }
 
 fn works(call: fn() fails Fault | Refusal) -> Bool {
@@ -173,15 +172,13 @@ fn works(call: fn() fails Fault | Refusal) -> Bool {
   true
 }
 
-// Returns what recovering would leave, which it finds out on a second chip. That has to be the new
-// bytes up to some sector, and the old ones from there on.
+// Returns what recovering would leave. That has to be the new bytes up to some sector, and the old
+// ones from there on.
 fn Model.outcome_of_cut(self, wanted: [u8]) -> List<u8> {
-  var twin = FakeChip.new(@geometry), chip = @driver()
-  twin.memory = Bus.memory
-  with Bus = edit twin { _ = chip.recover() }
+  (_, recovered) = @rehearse_recovery()
   for count in 0..=sector_count {
     cells = wanted[..count * sector_size] + @cells[count * sector_size..]
-    if @sectors().all(at => cells[at..at + sector_size] == twin.memory[at..at + sector_size]) {
+    if @sectors().all(at => cells[at..at + sector_size] == recovered[at..at + sector_size]) {
       return cells
     }
   }
@@ -216,8 +213,14 @@ fn Model.run(edit self, step: Step) {
 }
 
 fn Model.expect_same(self) {
+  var chip = @driver()
   for at in @sectors() {
-    expect @read(at) == if at == @unfinished { none } else { copy @cells[at..at + sector_size] }
+    expect chip.read(at, sector_size) == @cells[at..at + sector_size]
+    if at == @unfinished {
+      expect_refused(:needs_recovery(at), () => chip.erase(at, sector_size))
+    } else {
+      expect Bus.memory[at..at + sector_size] == @cells[at..at + sector_size]
+    }
   }
 }
 
