@@ -1,0 +1,98 @@
+// Reading a chip that a power cut left with an unfinished sector, without recovering it.
+import flash { Bus, Fault, Flash, Progress, Refusal, fake_geometry }
+
+with flash
+
+const spare = 57_344
+
+fn new_driver() -> Flash { Flash.new(fake_geometry, poll_interval: 20ms, spare: spare) }
+
+// Two pages of the copy and the record are programmed first, and sector 0 has two pages to program.
+const its_erase = 4
+const its_last_program = 6
+
+fn cut_the_change(operation: Size, progress: Progress) {
+  Bus.memory[..8].copy_from("volume=3")
+  Bus.memory[1000..1010].copy_from("serial=A17")
+  Bus.memory[4096..4099].copy_from("log")
+
+  var chip = new_driver()
+  Bus.cut_power_during(operation, progress)
+  expect chip.update(7, "4") fails Fault.bus_failed(_)
+  expect last Bus.erase(address) returned _ and address == 0
+  Bus.restore_power()
+}
+
+test "a setting in the unfinished sector can be read, and the chip isn't changed" {
+  cut_the_change(its_erase, each(:nothing, :everything, :scatter(1)))
+  var chip = new_driver()
+  before = copy Bus.memory
+  write_enables = Bus.write_enable.calls.size
+  expect chip.read(1000, 10) == "serial=A17".bytes
+  expect Bus.write_enable.calls.size == write_enables and Bus.memory == before
+}
+
+test "a read may cover the unfinished sector's neighbors too, and leaves it unfinished" {
+  cut_the_change(its_erase, each(:nothing, :everything, :scatter(1)))
+  var chip = new_driver()
+  expect chip.read(1000, 10) == "serial=A17".bytes
+  expect chip.read(4094, 5) == concat([[0xff, 0xff], "log"])
+  dump = chip.read(0, 65_536)
+  expect dump.size == 65_536
+  expect dump[1000..1010] == "serial=A17".bytes and dump[4096..4099] == "log".bytes
+  expect dump[4096..] == Bus.memory[4096..]
+
+  expect chip.write(2000, "x") fails Refusal.needs_recovery(0)
+  expect chip.erase(0, 4096) fails Refusal.needs_recovery(0)
+  expect chip.recover() == 0
+  expect chip.read(0, 8) == "volume=4".bytes
+  expect dump[..spare] == Bus.memory[..spare]
+}
+
+type WriteProtected {}
+
+WriteProtected is Bus {
+  fn program(self, _address: Size, _bytes: [u8]) -> Bus.program { :done }
+  fn erase(self, _address: Size) -> Bus.erase { :done }
+
+  forward write_enable, status, read, pause
+}
+
+test "a write-protected chip can't be recovered, but can be read" {
+  cut_the_change(its_erase, each(:nothing, :everything, :scatter(1)))
+  var chip = new_driver()
+  with Bus = WriteProtected {} {
+    expect chip.recover() fails Fault.ignored
+    expect chip.read(1000, 10) == "serial=A17".bytes
+  }
+}
+
+test "a sector that's already right stays unfinished when it's read" {
+  cut_the_change(its_last_program, :everything)
+  expect last Bus.program(address, _) returned _ and address == 768
+  var chip = new_driver()
+  expect chip.read(0, 8) == "volume=4".bytes
+  expect chip.read(7, 0) == []
+  expect chip.read(65_535, 2) fails Refusal.off_the_chip
+  expect chip.recover() == 0
+}
+
+fn reads_since(count: Size) -> List<(Size, Size)> {
+  Bus.read.calls[count..].map(call => (call.args.address, call.args.size))
+}
+
+test "a read of another sector doesn't fetch the copy" {
+  cut_the_change(its_erase, :everything)
+  var chip = new_driver()
+  reads = Bus.read.calls.size
+  expect chip.read(4096, 3) == "log".bytes
+  expect reads_since(reads) == [(spare, 42), (spare + 4096, 1), (4096, 3)]
+}
+
+test "a driver without a spare reads just what the unfinished sector holds" {
+  cut_the_change(its_erase, :everything)
+  var plain = Flash.new(fake_geometry)
+  reads = Bus.read.calls.size
+  expect plain.read(7, 1) == [0xff]
+  expect reads_since(reads) == [(7, 1)]
+}
