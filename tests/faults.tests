@@ -74,6 +74,28 @@ test "an update that's cut off leaves each sector old or new, and can be repeate
   expect Bus.memory[63..65] == "ab".bytes
 }
 
+// Leaves sector 0 erased and unfinished. Its new bytes are an "a" and then zeros.
+fn cut_an_update() {
+  var chip = driver_with_spare()
+  Bus.cut_power_during(3, :everything)
+  expect chip.update(0, "a") fails Fault.bus_failed(_)
+  Bus.restore_power()
+  expect Bus.memory[..64].all(byte => byte == 0xff)
+}
+
+test "a read of an unfinished sector that's cut off gives no wrong byte, and changes nothing"
+    with Bus = small_chip() {
+  cut_an_update()
+  var chip = driver_with_spare()
+  before = copy Bus.memory
+  _ = works_under_faults(() => {
+    bytes = chip.read(0, 65)
+    expect bytes == concat(["a", List.filled(64, u8(0))])
+  })
+
+  expect Bus.memory == before
+}
+
 type Operation = status | read | write_enable | program | erase
 
 fn write_and_erase(edit chip: Flash) {
@@ -163,4 +185,14 @@ test "tasks that take turns can share a sector and a spare"
   })))
 
   expect Bus.memory[..64] == concat([[1, 2, 3], List.filled(61, u8(0))])
+}
+
+test "tasks that take turns read the same bytes before and after one of them recovers"
+    with Turns = semaphore.Semaphore.new(1), Bus = small_chip() {
+  cut_an_update()
+  simulate(only: [:slow], () => tasks.each_index(3, task => semaphore.with_permit(Turns, () => {
+    var chip = driver_with_spare()
+    if task == 1 { expect chip.recover() == 0 }
+    expect chip.read(0, 2) == ['a', 0]
+  })))
 }

@@ -26,6 +26,7 @@ type Step =
   | cut_recover(Turn, Tear)
   | write(Address, Length, u8)
   | erase(SectorNumber)
+  | read(Address, Length)
 
 type Steps = List<Step> where it.size <= 12
 
@@ -128,6 +129,21 @@ fn expect_refused(expected: Refusal, call: fn() fails Fault | Refusal) {
   expect Bus.write_enable.calls.size == write_enables
 }
 
+// The spare reads as it is, and the rest as it will be once it has been recovered.
+fn Model.read(self, address: Size, size: Size) {
+  var chip = @driver()
+  if address + size > @cells.size {
+    expect_refused(:off_the_chip, () => { _ = chip.read(address, size) })
+    return
+  }
+
+  before = copy Bus.memory
+  write_enables = Bus.write_enable.calls.size
+  expect chip.read(address, size)
+    == range_of(address, size).map(at => if @is_spare(at) { before[at] } else { @cells[at] })
+  expect Bus.write_enable.calls.size == write_enables and Bus.memory == before
+}
+
 // Returns what a recovery would report and leave, which it finds out on a second chip.
 fn Model.rehearse_recovery(self) -> (Size?, List<u8>) {
   var twin = FakeChip.new(@geometry), chip = @driver()
@@ -209,13 +225,15 @@ fn Model.run(edit self, step: Step) {
         @cells[n * sector_size..(n + 1) * sector_size].fill(0xff)
       }
     }
+    :read(address, size) => @read(address, size)
   }
 }
 
 fn Model.expect_same(self) {
   var chip = @driver()
+  @read(0, @cells.size)
   for at in @sectors() {
-    expect chip.read(at, sector_size) == @cells[at..at + sector_size]
+    @read(at, sector_size)
     if at == @unfinished {
       expect_refused(:needs_recovery(at), () => chip.erase(at, sector_size))
     } else {
@@ -308,4 +326,26 @@ test "an update of two sectors may be cut in any operation, whatever the size of
   }
 
   expect turn >= 8
+}
+
+// No two bytes of a sector are the same here, so one that's read from the wrong place shows.
+test "any range around an unfinished sector can be read" (
+  spare: SpareNumber,
+  seed: Seed,
+  ranges: List<(Address, Length)>,
+) {
+  var model = new_model(4, spare, 0)
+  sector = model.sectors()[each(0..3)]
+  model.cells = List.filled_by(model.cells.size, at => u8(at % 251))
+  with Bus = FakeChip.new(model.geometry) {
+    for at in model.sectors() {
+      Bus.memory[at..at + sector_size].copy_from(model.cells[at..at + sector_size])
+    }
+
+    // Four pages of the copy and three of the record are programmed before the sector's erase.
+    model.update(sector, [0xff], Cut { turn: 8, tear: :scatter(seed) })
+    expect model.unfinished == sector
+    for (address, size) in ranges.first_items(8) { model.read(address, size) }
+    model.expect_same()
+  }
 }
