@@ -139,6 +139,45 @@ pub fn Flash.recover(edit self) -> Size? fails Fault uses Bus {
 fn Journal.read_as_recovered(self, address: Size, size: Size) -> List<u8> {
   require @geometry.holds(address, size)
 
+  // It looks in the spare once, and fetches the copy just if the range touches the sector it finds.
+  claim before Journal.find_unfinished(journal) {
+    journal == self and Journal.find_unfinished never called
+  }
+
+  claim if succeeds and size > 0 { Journal.find_unfinished returned _ }
+  claim before Journal.read_copy(journal, wanted) {
+    journal == self
+      and last Journal.find_unfinished returned some(record)
+      and wanted == record
+      and @geometry.touches(address, size, record.sector)
+  }
+
+  claim if succeeds {
+    Journal.read_copy called
+      or every Journal.find_unfinished returned found {
+        if found is some(record) { not @geometry.touches(address, size, record.sector) }
+      }
+  }
+
+  // That sector's bytes are the checked copy's, and all others are what the chip gave.
+  claim if succeeds {
+    last read_range(_, at, count) returned stored
+      and at == address
+      and count == size
+      and result.size == size
+      and if Journal.read_copy never called {
+        result == stored
+      } else {
+        last Journal.read_copy(_, unfinished) returned image
+          and crc.crc32(0, image) == unfinished.checksum
+          and every index in 0..size {
+            offset = address + index - unfinished.sector
+            result[index]
+              == if 0 <= offset < @geometry.sector_size { image[offset] } else { stored[index] }
+          }
+      }
+  }
+
   record = @find_unfinished_in(address, size) else return read_range(@geometry, address, size)
   image = @read_copy(record)
   var bytes = read_range(@geometry, address, size)
@@ -214,6 +253,18 @@ fn Journal.can_change(self, sector: Size) -> Bool {
 fn Journal.read_copy(self, record: Record) -> List<u8> {
   claim if succeeds { result.size == @geometry.sector_size }
   claim if succeeds { crc.crc32(0, result) == record.checksum }
+
+  // It gives what the copy holds, and finds fault with that only if its checksum is wrong.
+  claim before read_range(_, at, size) { at == @copy_sector() and size == @geometry.sector_size }
+  claim if succeeds {
+    last read_range returned stored and result == [record.first_byte] + stored[1..]
+  }
+
+  claim if fails Fault.not_stored(at) {
+    at == @copy_sector()
+      and last read_range returned stored
+      and crc.crc32(0, [record.first_byte] + stored[1..]) != record.checksum
+  }
 
   var image = read_range(@geometry, @copy_sector(), @geometry.sector_size)
   image[0] = record.first_byte
