@@ -251,9 +251,10 @@ class SimulatedBus(unittest.TestCase):
 
 
 class LargeChip(unittest.TestCase):
-    def test_all_of_a_large_chip_is_updated(self):
+    def test_all_of_a_large_chip_is_updated_and_then_read_before_recovery(self):
         self.assertEqual(run(build("large")), [
             "stored: true, most erases of a sector: 1, of a spare sector: 4094",
+            "left erased: true, read as new: true",
         ])
 
 

@@ -1,5 +1,6 @@
-// Updates every byte outside the spare of a 16 MiB chip in memory, in one call.
-import acme/flash { Bus, Flash, Geometry, Status }
+// Updates every byte outside the spare of a 16 MiB chip in memory, in one call. Then it reads all
+// of the chip in one call, while a sector is unfinished.
+import acme/flash { Bus, Fault, Flash, Geometry, Status }
 
 const layout = Geometry { page_size: 256, sector_size: 4096, size: 16 << 20 }
 const spare = layout.size - 2 * layout.sector_size
@@ -36,6 +37,20 @@ MemoryBus is Bus {
   fn pause(self, _time: Duration) -> Bus.pause { :done }
 }
 
+// The power is lost once the sector in the middle of the chip has been erased.
+type CutInTheMiddle {}
+
+const middle = layout.size / 2
+
+CutInTheMiddle is Bus {
+  fn erase(self, address: Size) -> Bus.erase {
+    reply = Bus.erase(address)
+    if address == middle { :failed("the power is off") } else { reply }
+  }
+
+  forward write_enable, program, status, read, pause
+}
+
 fn main() {
   var chip = Flash.new(layout, spare: spare)
   var bus = MemoryBus { memory: List.filled(layout.size, u8(0)), erases: List.filled(4096, 0) }
@@ -49,4 +64,16 @@ fn main() {
   Console.print(
     "stored: {is_stored}, most erases of a sector: {most}, of a spare sector: {most_in_spare}"
   )
+
+  dump = with Bus = edit bus {
+    with Bus = CutInTheMiddle {} {
+      chip.update(middle, [0xff]) catch Fault.bus_failed(_) {}
+    }
+
+    chip.read(0, layout.size)
+  }
+
+  is_erased = bus.memory[middle..middle + layout.sector_size].all(byte => byte == 0xff)
+  is_new = dump == concat([bytes[..middle], [0xff], bytes[middle + 1..], bus.memory[spare..]])
+  Console.print("left erased: {is_erased}, read as new: {is_new}")
 }
