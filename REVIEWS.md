@@ -28,3 +28,31 @@ Each of these slips, made in a scratch copy, passes `stet prove` and is caught o
 - `finish_change` erases the sector after it has stored it.
 - `begin_change` erases the record straight after it has stored it.
 - `update` fails with a `Fault` that has no cause.
+
+## 2027-01-07, at cc5dd65
+**One bug found.** It gives the wrong fault, and loses no data.
+
+### Bug: a deadline that passes is often reported as a cancel
+- **Input.** Build README.md's src/programmer.stet and src/main.stet, with `import tasks`, a `size` of `16 << 20`, and this line inside the `with`. Run it against test/own_bus.py's `Chip`, with 16 MiB of memory, which answers every command. Nothing cancels the call.
+  ```stet
+  _ = tasks.limit_waits(100ms, () => chip.read(0, 16 << 20)) catch e { Console.print("{e}") }
+  ```
+- **Right answer.** `Fault.timed_out`, which prints "the flash bus timed out". README.md recommends `tasks.limit_waits` for a limit by the clock, and says that the caller's deadline "reaches the driver as `:timed_out`". flash.stet describes that fault as "The caller's deadline passed, or the bus's did". A program that retries after a timeout, but stops quietly at a cancel, would drop its work.
+- **What it did.** 81 of 100 runs failed with `Fault.canceled`, and printed "the flash call was canceled". The other 19 timed out.
+- **Where else.** On a TCP chip that's busy in real time, it happened in 21 of 40 writes (50,000 bytes, 100ms) and 17 of 40 erases (64 KiB, 200ms). It isn't just README.md's bus: with the `MemoryBus` of tests/user/large.stet, an update of all but the spare under a 10ms limit was `canceled` in 20 of 20 runs. A stuck chip always gave `timed_out`. So did the fake, at every positive limit that I tried, so a user's tests wouldn't show it.
+
+### What I tried
+- 10,000 calls of a built program through README.md's TCP bus, each in a new process, on chips with random old data, real busy times and replies in two parts. About 3,300 were ended by a kill, a deadline or a power cut. The cuts were harsher than the fake's: one bit done or left, a prefix, a suffix, or an erase that leaves zeros or noise. Every sector read as wholly old or new, no call that worked was undone, and the chip was never misused.
+- 20,000 random calls at ceb51cf and now, comparing every command and answer. Only the reads that were refused as `needs_recovery` differ, as the ticket asks.
+- The fake, from a project that adds the package: a deadline and a cancel at each millisecond of an update, `sim.with_crashes`, a cut while giving up on a sector, writing all of 16 MiB (1.2s), and 2,000 updates (0.7s).
+- Pages of 256 KiB and the top of a 4 GiB chip over TCP, and `stet release`.
+
+### For the owner to decide
+These were seen too, and aren't in the list above. The chip and "the cut" are the same as there.
+
+1. **A wrong geometry destroys other data, mostly without a fault.** If the chip's sectors are 64 KiB and the driver is told 4,096, an update of "4" at 7 succeeds and erases "log" at 4096. Even a strict fake doesn't object. If the driver is told 128 KiB, and the 64 KiB chip wraps its addresses, that update succeeds and wipes what was written at 60,000. With pages of 512 in place of 256, a write of 12 bytes at 250 fails as `not_stored`, but has already garbled "volume=3". README.md requires the right geometry. Should the strict fake at least reject an erase that isn't at the start of a sector?
+2. **A worn spare and a bad copy give the same fault, and the cure for one loses data in the other.** With a stuck bit at 61,440, an update fails as `not_stored(61440)`, and README.md says to give the driver another pair. After the cut and a bad bit in the copy, it fails in just the same way. With another pair, the update then succeeds, and the serial number reads as 0xff. README.md does say to recover before moving the spare, but not that this is how to tell the two apart.
+3. **One stuck bit in an unused byte empties its sector.** With a bit stuck at zero at 3000, an update of "4" at 7 erases sector 0, fails, and programs nothing back. Each recovery erases it again. Reads still give the serial number, but giving up as README.md shows loses it, though its own cells are good.
+4. **A bad copy locks out a sector that's already right.** Cut the update as it erases the record, with none of that done, and clear a bit at 64,440. Sector 0 holds all of its new bytes, but a read at 1000 and `recover` both fail as `not_stored`.
+5. **An erase can succeed and erase nothing.** If the chip drops the erase, clears its latch, and doesn't answer the read-back, so that it comes back as 0xff, the serial number is still there. README.md names this gap.
+6. **The fake can keep its latch through an operation.** After a write-enable, set `Bus.busy_for` to 1s and then to 0s. The status shows the latch set, though NOTES.md says that it's clear once a test ends an operation that way. I don't count that as a bug, since it takes a test that both starts and ends the operation, with no status read or pause between.
