@@ -1,0 +1,81 @@
+// One read comes back wrong from a sound chip, and the bus doesn't notice.
+import flash { Bus, Fault }
+import ./settings_chip { fault_of, make_the_cut, new_driver, settings, spare, store_settings }
+
+with flash
+
+type Garble = all_ones | flipped_bit(u16)
+
+// Garbles the read that comes after `reads_left` good ones, which is negative from then on.
+type OneWrongRead { reads_left: Int, garble: Garble }
+
+OneWrongRead is Bus {
+  fn read(edit self, address: Size, size: Size) -> Bus.read {
+    reply = Bus.read(address, size)
+    @reads_left -= 1
+    if @reads_left == -1 and reply is :ok(bytes) { :ok(garbled(bytes, @garble)) } else { reply }
+  }
+
+  forward write_enable, program, erase, status, pause
+}
+
+fn garbled(bytes: [u8], garble: Garble) -> List<u8> {
+  var answer = copy bytes
+  match garble {
+    :all_ones => answer.fill(0xff)
+    :flipped_bit(bit) => answer[bit / 8 % bytes.size] ^= 1 << (bit % 8)
+  }
+
+  answer
+}
+
+test "an update keeps my other settings, whichever of its reads is wrong" {
+  (address, bytes): (Size, List<u8>) = each((7, ['4']), (1000, List.filled(10, u8(0xff))))
+  garble: Garble = each(:all_ones, :flipped_bit(0), :flipped_bit(57))
+  var chip = new_driver(), wanted = settings("3")
+  wanted[address..address + bytes.size].copy_from(bytes)
+  store_settings()
+  chip.update(address, bytes)
+
+  for reads_left in 0..Bus.read.calls.size {
+    store_settings()
+    fault = with Bus = OneWrongRead { reads_left, garble } {
+      fault_of(() => chip.update(address, bytes))
+    }
+
+    if fault is not none { chip.update(address, bytes) }
+    expect Bus.memory[..spare] == wanted and chip.read(0, 1010) == wanted[..1010]
+  }
+}
+
+test "a missed read of the record doesn't let a write into the unfinished sector" {
+  make_the_cut()
+  var chip = new_driver()
+  write_enables = Bus.write_enable.calls.size
+  with Bus = OneWrongRead { reads_left: 0, garble: :all_ones } {
+    expect chip.write(2000, "x") fails Fault(_)
+  }
+
+  expect Bus.write_enable.calls.size == write_enables
+}
+
+test "a missed read of the record doesn't let a read see the unfinished sector's own bytes" {
+  make_the_cut()
+  var chip = new_driver()
+  with Bus = OneWrongRead { reads_left: 0, garble: :all_ones } {
+    expect chip.read(1000, 10) fails Fault(_)
+  }
+
+  expect chip.read(1000, 10) == "serial=A17".bytes
+}
+
+test "a missed read of the record doesn't let an update overwrite the copy" {
+  make_the_cut()
+  var chip = new_driver()
+  with Bus = OneWrongRead { reads_left: 0, garble: :all_ones } {
+    expect chip.update(4096, "LOG") fails Fault(_)
+  }
+
+  chip.update(4096, "LOG")
+  expect chip.read(1000, 10) == "serial=A17".bytes and chip.read(4096, 3) == "LOG".bytes
+}
