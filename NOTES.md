@@ -19,13 +19,14 @@ None.
 13. A driver without a spare sends nothing on a spare's account, and can't update or recover.
 14. A read never changes the chip. It sends no write-enable, and an unfinished sector stays unfinished.
 15. I can't write or erase an unfinished sector until I've recovered it.
+16. One wrong read in an update, a recovery or any call's look for an unfinished sector never loses my data. The call does what it would have done, or stops with a fault and is safe to repeat.
 
 ## Other rules
 - A write is judged by what the bytes hold now, and not by whether their sector was once erased. It may go over stored bytes without an erase if it only turns ones to zeros, or changes nothing.
 - `needs_erase` holds the first address that's in the way. Later sectors of the range may need erasing too.
 - An erase of part of a sector is refused, and never rounded up.
 - An empty range is accepted anywhere from address 0 to the chip's size, though an erase's still has to be on a sector boundary. It touches neither the spare nor an unfinished sector. It only waits for the chip to be idle, except that an empty update still recovers.
-- A call stops at its first fault, and the driver retries nothing.
+- A call stops at its first fault, and the driver retries nothing. So two reads that differ are a fault, `misread`, and there's no third to settle it. A read-back is made once, so a wrong one is `not_stored`.
 - Every wait starts afresh, so its first pause is `poll_interval`.
 - A pause is never shortened, so the last one of a wait may pass `busy_limit`. With a limit of zero or less, a busy chip is asked once.
 - If the latch isn't set after a write-enable, the call fails with `not_enabled`. If it's still set after a program or an erase, the call fails with `ignored`. Nothing is read back after either.

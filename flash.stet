@@ -57,6 +57,7 @@ pub type Fault =
   | not_enabled  // The latch wasn't set by a write-enable, as happens when there's no chip.
   | ignored  // The latch was still set after a program or an erase, so the chip hadn't run it.
   | not_stored(Size)  // The first address that was wrong when it was read back.
+  | misread(Size)  // The first address where two reads of the same bytes differed.
 
 Refusal is Shown {
   fn text(self) -> Text {
@@ -81,6 +82,7 @@ Fault is Shown {
       :not_enabled => "the flash chip didn't accept a write-enable"
       :ignored => "the flash chip ignored a program or an erase, and may be write-protected"
       :not_stored(address) => "the flash chip holds the wrong byte at address {address}"
+      :misread(address) => "two reads of flash address {address} gave different bytes"
     }
   }
 }
@@ -163,7 +165,9 @@ pub fn Flash.read(edit self, address: Int, size: Int) -> List<u8> fails Fault | 
   claim before Bus.status { Bus.status.calls.size + 1 == status_reads_due() }
   claim before Bus.pause { was_last_seen_busy() }
   claim bus_has_worked() or fails Fault(_)
-  claim if fails Fault(fault) { has_happened(fault) or is_bad_copy(fault) }
+  claim if fails Fault(fault) {
+    has_happened(fault) or is_misread(fault) or is_bad_copy(fault)
+  }
 
   // It waits as the driver was told to, and leaves those settings and the geometry alone.
   claim never uses Bus.pause except [wait_until_idle]
@@ -241,7 +245,7 @@ pub fn Flash.write(edit self, address: Int, bytes: [u8]) fails Fault | Refusal u
   claim before Bus.status { Bus.status.calls.size + 1 == status_reads_due() }
   claim before Bus.pause { was_last_seen_busy() }
   claim bus_has_worked() or fails Fault(_)
-  claim if fails Fault(fault) { has_happened(fault) }
+  claim if fails Fault(fault) { has_happened(fault) or is_misread(fault) }
 
   // It waits as the driver was told to, and leaves those settings and the geometry alone.
   claim never uses Bus.pause except [wait_until_idle]
@@ -424,7 +428,7 @@ pub fn Flash.erase(edit self, address: Int, size: Int) fails Fault | Refusal use
   claim before Bus.status { Bus.status.calls.size + 1 == status_reads_due() }
   claim before Bus.pause { was_last_seen_busy() }
   claim bus_has_worked() or fails Fault(_)
-  claim if fails Fault(fault) { has_happened(fault) }
+  claim if fails Fault(fault) { has_happened(fault) or is_misread(fault) }
 
   // It waits as the driver was told to, and leaves those settings and the geometry alone.
   claim never uses Bus.pause except [wait_until_idle]
@@ -954,6 +958,7 @@ spec fn has_happened_after(earlier_status_reads: Int, fault: Fault) -> Bool {
       and was_last_seen_enabled()
       and 0 < operation_count() == Bus.write_enable.calls.size
     :not_stored(_) => has_fresh_status(earlier_status_reads) and operation_count() > 0
+    :misread(_) => false  // It takes two answers to show this, as `is_misread` says.
   }
 }
 

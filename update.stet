@@ -53,6 +53,9 @@ pub fn Flash.update(edit self, address: Int, bytes: [u8]) fails Fault | Refusal 
       and Bus.write_enable never called
   }
 
+  // Apart from reading back, it acts only on bytes that two reads agree on.
+  claim never uses read_range except [read_twice]
+
   // It works only by these steps, each of which begins and ends with the chip idle. The first one
   // to fail is the last.
   claim never uses Bus except [wait_until_idle, read_range, program_piece, erase_sector]
@@ -110,6 +113,9 @@ pub fn Flash.recover(edit self) -> Size? fails Fault uses Bus {
       none => Journal.find_unfinished returned none and Bus.write_enable never called
     }
   }
+
+  // Apart from reading back, it acts only on bytes that two reads agree on.
+  claim never uses read_range except [read_twice]
 
   // It works only by these steps, each of which begins and ends with the chip idle. The first one
   // to fail is the last.
@@ -190,7 +196,7 @@ fn Journal.read_as_recovered(self, address: Size, size: Size) -> List<u8> {
 // Refuses a range that touches the unfinished sector.
 fn Flash.check_finished(self, address: Size, size: Size) {
   // It only reads the spare, so a driver without one sends nothing here.
-  claim never uses Bus except [Bus.read]
+  claim never uses Bus except [read_twice]
   claim before Bus.read(at, count) {
     size > 0 and @is_in_spare(at, count) and @geometry.is_in_one_page(at, count)
   }
@@ -214,7 +220,7 @@ fn Flash.check_finished(self, address: Size, size: Size) {
   // It stops at its first fault.
   claim before Bus.read { bus_has_worked() }
   claim bus_has_worked() or fails Fault(_)
-  claim if fails Fault(fault) { is_bus_fault(fault) }
+  claim if fails Fault(fault) { is_bus_fault(fault) or is_misread(fault) }
 
   journal = @journal() else return
   record = journal.find_unfinished_in(address, size) else return
@@ -232,11 +238,12 @@ fn Journal.find_unfinished_in(self, address: Size, size: Size) -> Record? {
 }
 
 fn Journal.find_unfinished(self) -> Record? {
+  claim never uses Bus except [read_twice]
   claim if succeeds and result is some(record) { @can_change(record.sector) }
 
-  record = try Record.decode(read_range(@geometry, @record_sector, record_size))
+  record = try Record.decode(read_twice(@geometry, @record_sector, record_size))
   if not @can_change(record.sector) { return none }
-  if read_range(@geometry, @copy_sector(), 1)[0] == 0xff { return none }
+  if read_twice(@geometry, @copy_sector(), 1)[0] == 0xff { return none }
   record
 }
 
@@ -266,7 +273,7 @@ fn Journal.read_copy(self, record: Record) -> List<u8> {
       and crc.crc32(0, [record.first_byte] + stored[1..]) != record.checksum
   }
 
-  var image = read_range(@geometry, @copy_sector(), @geometry.sector_size)
+  var image = read_twice(@geometry, @copy_sector(), @geometry.sector_size)
   image[0] = record.first_byte
   if crc.crc32(0, image) != record.checksum { fail Fault.not_stored(@copy_sector()) }
   image
@@ -316,7 +323,7 @@ fn Journal.update_sector(self, address: Size, piece: [u8]) {
 
   offset = address % @geometry.sector_size
   sector = address - offset
-  var image = read_range(@geometry, sector, @geometry.sector_size)
+  var image = read_twice(@geometry, sector, @geometry.sector_size)
   if image[offset..offset + piece.size] == piece { return }
   image[offset..offset + piece.size].copy_from(piece)
   @begin_change(sector, image)
@@ -348,7 +355,7 @@ fn Journal.begin_change(self, sector: Size, image: [u8]) {
   }
 
   erased = List.filled(@geometry.sector_size, u8(0xff))
-  if read_range(@geometry, @record_sector, record_size) != erased[..record_size] {
+  if read_twice(@geometry, @record_sector, record_size) != erased[..record_size] {
     @store_sector(@copy_sector(), erased)
     erase_sector(@geometry, @polling, @record_sector)
   }
@@ -426,7 +433,7 @@ fn Journal.store_sector(self, sector: Size, image: [u8]) {
   claim before erase_sector(layout, _, _) { layout == @geometry and is_still_ready() }
   claim if succeeds { is_still_ready() } else { fails Fault(_) }
 
-  var stored = read_range(@geometry, sector, image.size)
+  var stored = read_twice(@geometry, sector, image.size)
   if find_conflict(stored, image) is not none {
     erase_sector(@geometry, @polling, sector)
     stored.fill(0xff)
@@ -448,8 +455,39 @@ fn Journal.store_sector(self, sector: Size, image: [u8]) {
   }
 }
 
+// Returns what the range holds, if two reads agree on that. A bus can't always tell that an answer
+// is wrong, and acting on one could lose a sector.
+fn read_twice(layout: Geometry, address: Size, size: Size) -> List<u8> {
+  require layout.holds(address, size)
+
+  claim never uses Bus except [read_range]
+  claim before read_range(_, at, count) { at == address and count == size }
+  claim if succeeds { result.size == size and read_range.calls.size == 2 }
+  claim if succeeds {
+    every read_range returned stored { stored == result }
+  }
+
+  claim if fails Fault.misread(at) {
+    address <= at < address + size
+      and last read_range returned latest
+      and any read_range returned stored { stored[at - address] != latest[at - address] }
+  }
+
+  first = read_range(layout, address, size)
+  second = read_range(layout, address, size)
+  for index, byte in second {
+    if first[index] != byte { fail Fault.misread(address + index) }
+  }
+
+  second
+}
+
 spec fn Journal.is_in_spare(self, address: Int, size: Int) -> Bool {
   @record_sector <= address and address + size <= @record_sector + 2 * @geometry.sector_size
+}
+
+spec fn is_misread(fault: Fault) -> Bool {
+  fault is :misread(at) and read_twice failed Fault.misread(at)
 }
 
 spec fn is_bad_copy(fault: Fault) -> Bool {
@@ -472,6 +510,7 @@ spec fn has_updated(start: Int, end: Int) -> Bool {
 spec fn no_step_has_failed() -> Bool {
   wait_until_idle never failed
     and read_range never failed
+    and read_twice never failed
     and program_piece never failed
     and erase_sector never failed
 }

@@ -19,4 +19,5 @@ test "each fault has its own message" {
   expect "{Fault.ignored}"
     == "the flash chip ignored a program or an erase, and may be write-protected"
   expect "{Fault.not_stored(256)}" == "the flash chip holds the wrong byte at address 256"
+  expect "{Fault.misread(768)}" == "two reads of flash address 768 gave different bytes"
 }

@@ -86,7 +86,8 @@ test "a read of another sector doesn't fetch the copy" {
   var chip = new_driver()
   reads = Bus.read.calls.size
   expect chip.read(4096, 3) == "log".bytes
-  expect reads_since(reads) == [(spare, 42), (spare + 4096, 1), (4096, 3)]
+  expect reads_since(reads)
+    == [(spare, 42), (spare, 42), (spare + 4096, 1), (spare + 4096, 1), (4096, 3)]
 }
 
 test "a driver without a spare reads just what the unfinished sector holds" {

@@ -54,7 +54,7 @@ test "a missed read of the record doesn't let a write into the unfinished sector
   var chip = new_driver()
   write_enables = Bus.write_enable.calls.size
   with Bus = OneWrongRead { reads_left: 0, garble: :all_ones } {
-    expect chip.write(2000, "x") fails Fault(_)
+    expect chip.write(2000, "x") fails Fault.misread(spare)
   }
 
   expect Bus.write_enable.calls.size == write_enables
@@ -64,7 +64,7 @@ test "a missed read of the record doesn't let a read see the unfinished sector's
   make_the_cut()
   var chip = new_driver()
   with Bus = OneWrongRead { reads_left: 0, garble: :all_ones } {
-    expect chip.read(1000, 10) fails Fault(_)
+    expect chip.read(1000, 10) fails Fault.misread(spare)
   }
 
   expect chip.read(1000, 10) == "serial=A17".bytes
@@ -74,7 +74,7 @@ test "a missed read of the record doesn't let an update overwrite the copy" {
   make_the_cut()
   var chip = new_driver()
   with Bus = OneWrongRead { reads_left: 0, garble: :all_ones } {
-    expect chip.update(4096, "LOG") fails Fault(_)
+    expect chip.update(4096, "LOG") fails Fault.misread(spare)
   }
 
   chip.update(4096, "LOG")
@@ -161,7 +161,10 @@ test "a call with one wrong read does as it would with none, or stops and can be
       Bus.memory = before
       var changes = Changes {}
       fault = with Bus = edit changes, Bus = OneWrongRead { reads_left, garble } {
-        fault_of(() => { expect call.make(edit chip) == answer })
+        fault_of(() => {
+          told = call.make(edit chip)
+          expect told == answer
+        })
       }
 
       expect changes.sent == sound.sent.first_items(changes.sent.size)
