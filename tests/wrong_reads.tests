@@ -1,6 +1,6 @@
 // One read comes back wrong from a sound chip, and the bus doesn't notice.
-import codec
-import flash { Bus, FakeChip, Fault, Flash, Geometry, Refusal }
+import flash { Bus, Fault }
+import ./drawn_calls { Call, Changes, Scene, small_spare }
 import ./settings_chip { fault_of, make_the_cut, new_driver, settings, spare, store_settings }
 
 with flash
@@ -81,71 +81,13 @@ test "a missed read of the record doesn't let an update overwrite the copy" {
   expect chip.read(1000, 10) == "serial=A17".bytes and chip.read(4096, 3) == "LOG".bytes
 }
 
-// The drawn chips have two sectors, and then the spare.
-const small_spare = 128
-
-type PageBits = Int where 4 <= it <= 6
-type Address = Int where 0 <= it < small_spare
-type Turn = Int where 1 <= it <= 16
-
-data Fill { address: Address, size: Address, byte: u8 }
-
-fn Fill.bytes(self) -> List<u8> { List.filled(min(@size + 1, small_spare - @address), @byte) }
-
-type Call = update(Fill) | recover | read(Address) | write(Fill) | erase(Address)
-
-// Returns what the caller is told.
-fn Call.make(self, edit chip: Flash) -> Text {
-  {
-    match self {
-      :update(fill) => chip.update(fill.address, fill.bytes())
-      :recover => return "{chip.recover() else -1}"
-      :read(address) => return codec.hex(chip.read(address, small_spare - address))
-      :write(fill) => chip.write(fill.address, fill.bytes())
-      :erase(address) => chip.erase(address - address % 64, 64)
-    }
-  } catch Refusal(refusal) {
-    return "{refusal}"
-  }
-
-  "done"
-}
-
-// Lists the programs and erases that reach the chip.
-type Changes { sent: List<Text> = [] }
-
-Changes is Bus {
-  fn program(edit self, address: Size, bytes: [u8]) -> Bus.program {
-    @sent.push("program {codec.hex(bytes)} at {address}")
-    Bus.program(address, bytes)
-  }
-
-  fn erase(edit self, address: Size) -> Bus.erase {
-    @sent.push("erase {address}")
-    Bus.erase(address)
-  }
-
-  forward write_enable, status, read, pause
-}
-
 test "a call with one wrong read does as it would with none, or stops and can be repeated" (
-  page_bits: PageBits,
-  old_byte: u8,
-  earlier: Fill,
-  cut: Turn,
+  scene: Scene,
   call: Call,
   garble: Garble,
 ) {
-  geometry = Geometry { page_size: 1 << page_bits, sector_size: 64, size: 256 }
-  var chip = Flash.new(geometry, spare: small_spare)
-  with Bus = FakeChip.new(geometry) {
-    Bus.program_time = 0s
-    Bus.erase_time = 0s
-    Bus.memory.fill(old_byte)
-    Bus.cut_power_during(cut, :scatter(1))
-    _ = fault_of(() => chip.update(earlier.address, earlier.bytes()))
-    Bus.restore_power()
-
+  var chip = scene.driver()
+  with Bus = scene.chip(:scatter(1)) {
     before = copy Bus.memory
     earlier_reads = Bus.read.calls.size
     var sound = Changes {}
