@@ -1,7 +1,8 @@
 # Notes
 
 ## Open questions
-None.
+- An earlier driver's record holds its sector's address only twice, so one wrong bit there can leave two sectors that fit equally well. It can't be treated as it would be with none, so I fail as `bad_record` and change nothing. Is that enough?
+- An earlier driver took a record that a cut or a stuck bit left one bit from whole for none, and let writes into its sector. This one can't tell that from a faded bit, so its first recovery would undo them, against rule 12. I went with the faded bit, as the ticket allows. Should an upgrade have to recover and erase the spare first?
 
 ## Rules that always hold
 1. The pieces of my write join back into the bytes that I gave, at the address that I gave.
@@ -20,6 +21,8 @@ None.
 14. A read never changes the chip. It sends no write-enable, and an unfinished sector stays unfinished.
 15. I can't write or erase an unfinished sector until I've recovered it.
 16. One wrong read in an update, a recovery or any call's look for an unfinished sector never loses my data. The call does what it would have done, or stops with a fault and is safe to repeat.
+17. One wrong bit in the spare's record never loses my data.
+18. A chip that an earlier driver left unfinished still recovers.
 
 ## Other rules
 - A write is judged by what the bytes hold now, and not by whether their sector was once erased. It may go over stored bytes without an erase if it only turns ones to zeros, or changes nothing.
@@ -37,7 +40,7 @@ None.
 - The fake shows its latch as set whenever it's busy, and as clear once that ends, even if a test starts or ends the operation by setting `busy_for`.
 - An update goes through its sectors in address order, and one that's already right costs no program or erase. A sector is erased only if a zero bit has to become one. Pages are programmed whole, and only if they're wrong.
 - Refusals rank in this order: `off_the_chip`, `not_whole_sectors`, `in_spare`, `needs_recovery`, `needs_erase`. A read is only ever refused as `off_the_chip`. An update that's refused doesn't recover, and reads, writes and erases never do.
-- A sector is unfinished from when the spare holds all of its new bytes until the spare has been cleared, even if the sector itself is untouched or already right. Recovering always gives it the new bytes.
+- A sector is unfinished from when the spare holds all of its new bytes until the spare has been cleared, even if the sector itself is untouched or already right. Recovering always gives it the new bytes. A record that's one bit from whole counts, whether that's from fading, a stuck bit or a cut.
 - A read of an unfinished sector gives those new bytes, from the spare's copy, whatever the sector itself holds. That keeps rule 11, and a recovery changes nothing that I've read outside the spare.
 - A driver remembers nothing between calls, so it sees a sector that another driver left unfinished.
 - Updating or recovering without a spare is my mistake, and panics as a bad geometry does. It isn't a refusal.

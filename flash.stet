@@ -58,6 +58,7 @@ pub type Fault =
   | ignored  // The latch was still set after a program or an erase, so the chip hadn't run it.
   | not_stored(Size)  // The first address that was wrong when it was read back.
   | misread(Size)  // The first address where two reads of the same bytes differed.
+  | bad_record(Size, Size)  // An earlier driver's record is damaged, and may name either sector.
 
 Refusal is Shown {
   fn text(self) -> Text {
@@ -83,6 +84,8 @@ Fault is Shown {
       :ignored => "the flash chip ignored a program or an erase, and may be write-protected"
       :not_stored(address) => "the flash chip holds the wrong byte at address {address}"
       :misread(address) => "two reads of flash address {address} gave different bytes"
+      :bad_record(one, other) =>
+        "the flash spare's record is damaged, so the sector at {one} or {other} is unfinished"
     }
   }
 }
@@ -166,7 +169,7 @@ pub fn Flash.read(edit self, address: Int, size: Int) -> List<u8> fails Fault | 
   claim before Bus.pause { was_last_seen_busy() }
   claim bus_has_worked() or fails Fault(_)
   claim if fails Fault(fault) {
-    has_happened(fault) or is_misread(fault) or is_bad_copy(fault)
+    has_happened(fault) or is_misread(fault) or is_bad_spare(fault)
   }
 
   // It waits as the driver was told to, and leaves those settings and the geometry alone.
@@ -958,7 +961,7 @@ spec fn has_happened_after(earlier_status_reads: Int, fault: Fault) -> Bool {
       and was_last_seen_enabled()
       and 0 < operation_count() == Bus.write_enable.calls.size
     :not_stored(_) => has_fresh_status(earlier_status_reads) and operation_count() > 0
-    :misread(_) => false  // It takes two answers to show this, as `is_misread` says.
+    :misread(_) | :bad_record(_, _) => false  // These are found in what the spare's helpers read.
   }
 }
 

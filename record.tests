@@ -1,19 +1,43 @@
 const sample = Record { sector: 4096, checksum: 0x0102_0304, first_byte: 7 }
 
+fn with_second_half(body: [u8]) -> List<u8> { body + body.map(byte => 0xff - byte) }
+
 // A chip may be cut off under one version of the driver, and recovered under the next.
 test "a record's layout stays the same" {
-  expect sample.encode()[..21] == concat(["update/1", [0, 0, 0, 0, 0, 0, 16, 0, 1, 2, 3, 4, 7]])
-  expect sample.encode()[21..] == sample.encode()[..21].map(byte => 0xff - byte)
+  expect sample.encode()
+    == with_second_half(concat(["update/3", [0, 0, 0, 0, 0, 0, 16, 0, 1, 2, 3, 4, 7]]))
+  expect Record { ..sample, sector: 0 }.encode()
+    == with_second_half(concat(["update/2", [0, 0, 0, 0, 0, 0, 0, 0, 1, 2, 3, 4, 7]]))
+}
+
+test "an earlier driver's record is still read" {
+  bytes = with_second_half(concat(["update/1", [0, 0, 0, 0, 0, 0, 16, 0, 1, 2, 3, 4, 7]]))
+  expect Record.decode(bytes) == [sample]
 }
 
 test "a record reads back the same" (record: Record) {
-  expect Record.decode(record.encode()) == record
+  expect Record.decode(record.encode()) == [record]
 }
 
-test "a record with any one bit changed isn't a record" {
-  var bytes = sample.encode()
-  bytes[each(0..record_size)] ^= 1 << each(0..8)
-  expect Record.decode(bytes) is none
+fn flipped(bytes: [u8], bit: Size) -> List<u8> {
+  var changed = copy bytes
+  changed[bit / 8] ^= 1 << (bit % 8)
+  changed
+}
+
+test "a record with any one bit changed reads the same" (record: Record) {
+  for bit in 0..8 * record_size {
+    expect Record.decode(flipped(record.encode(), bit)) == [record]
+  }
+}
+
+test "a record with any two bits changed isn't taken for another" {
+  for one in 0..8 * record_size {
+    for other in 0..one {
+      records = Record.decode(flipped(flipped(sample.encode(), one), other))
+      expect records == [] or (other + 8 * 21 == one and records == [sample])
+    }
+  }
 }
 
 test "ordinary old data isn't a record" {
@@ -24,12 +48,12 @@ test "ordinary old data isn't a record" {
     copy "old log;".repeat(6).bytes[..record_size],
     copy "update/1".repeat(6).bytes[..record_size],
   )
-  expect Record.decode(bytes) is none
+  expect Record.decode(bytes) == []
 }
 
 test "an address that no chip has isn't a record's" {
   var bytes = sample.encode()
   bytes[8] = 0xff
   bytes[21 + 8] = 0
-  expect Record.decode(bytes) is none
+  expect Record.decode(bytes) == []
 }

@@ -101,16 +101,18 @@ pub fn Flash.recover(edit self) -> Size? fails Fault uses Bus {
   ]
   claim before Journal.finish_change(journal, sector, image) {
     journal.record_sector == old @spare
-      and last Journal.find_unfinished returned some(record)
-      and sector == record.sector
-      and crc.crc32(0, image) == record.checksum
+      and last Journal.find_unfinished returned records
+      and (every record in records { record.sector == sector })
+      and is_described(image, records)
   }
 
   claim if succeeds { is_ready_for_step() }
   claim if succeeds {
     match result {
       some(sector) => last Journal.finish_change(_, at, _) returned _ and at == sector
-      none => Journal.find_unfinished returned none and Bus.write_enable never called
+      none => last Journal.find_unfinished returned records
+        and records.is_empty()
+        and Bus.write_enable never called
     }
   }
 
@@ -135,8 +137,9 @@ pub fn Flash.recover(edit self) -> Size? fails Fault uses Bus {
 
   journal = @journal() else panic("only a driver with a spare can recover")
   _ = wait_until_idle(@polling)
-  record = try journal.find_unfinished()
-  journal.finish_change(record.sector, journal.read_copy(record))
+  records = journal.find_unfinished()
+  record = try records.first()
+  journal.finish_change(record.sector, journal.read_copy(records))
   record.sector
 }
 
@@ -153,15 +156,15 @@ fn Journal.read_as_recovered(self, address: Size, size: Size) -> List<u8> {
   claim if succeeds and size > 0 { Journal.find_unfinished returned _ }
   claim before Journal.read_copy(journal, wanted) {
     journal == self
-      and last Journal.find_unfinished returned some(record)
-      and wanted == record
-      and @geometry.touches(address, size, record.sector)
+      and last Journal.find_unfinished returned records
+      and wanted == records
+      and any record in records { @geometry.touches(address, size, record.sector) }
   }
 
   claim if succeeds {
     Journal.read_copy called
       or every Journal.find_unfinished returned found {
-        if found is some(record) { not @geometry.touches(address, size, record.sector) }
+        every record in found { not @geometry.touches(address, size, record.sector) }
       }
   }
 
@@ -175,17 +178,19 @@ fn Journal.read_as_recovered(self, address: Size, size: Size) -> List<u8> {
         result == stored
       } else {
         last Journal.read_copy(_, unfinished) returned image
-          and crc.crc32(0, image) == unfinished.checksum
+          and is_described(image, unfinished)
           and every index in 0..size {
-            offset = address + index - unfinished.sector
+            offset = address + index - unfinished[0].sector
             result[index]
               == if 0 <= offset < @geometry.sector_size { image[offset] } else { stored[index] }
           }
       }
   }
 
-  record = @find_unfinished_in(address, size) else return read_range(@geometry, address, size)
-  image = @read_copy(record)
+  records: List<Record> = if size > 0 { @find_unfinished() } else { [] }
+  record = records.first_where(found => @geometry.touches(address, size, found.sector))
+    else return read_range(@geometry, address, size)
+  image = @read_copy(records)
   var bytes = read_range(@geometry, address, size)
   start = max(address, record.sector)
   end = min(address + size, record.sector + image.size)
@@ -205,14 +210,14 @@ fn Flash.check_finished(self, address: Size, size: Size) {
   claim before Journal.find_unfinished(journal) { journal.record_sector == @spare }
   claim if succeeds {
     every Journal.find_unfinished returned found {
-      if found is some(record) { not @geometry.touches(address, size, record.sector) }
+      every record in found { not @geometry.touches(address, size, record.sector) }
     }
   }
 
   claim if fails Refusal(refusal) {
-    any Journal.find_unfinished returned some(record) {
+    any Journal.find_unfinished returned found {
       refusal is :needs_recovery(sector)
-        and sector == record.sector
+        and (any record in found { record.sector == sector })
         and @geometry.touches(address, size, sector)
     }
   }
@@ -223,28 +228,26 @@ fn Flash.check_finished(self, address: Size, size: Size) {
   claim if fails Fault(fault) { is_bus_fault(fault) or is_misread(fault) }
 
   journal = @journal() else return
-  record = journal.find_unfinished_in(address, size) else return
-  fail Refusal.needs_recovery(record.sector)
+  if size == 0 { return }
+  for record in journal.find_unfinished() {
+    if @geometry.touches(address, size, record.sector) {
+      fail Refusal.needs_recovery(record.sector)
+    }
+  }
 }
 
-// Returns the unfinished sector's record if the range touches that sector. The spare is read every
-// time, since it may be another driver that left it so.
-fn Journal.find_unfinished_in(self, address: Size, size: Size) -> Record? {
-  claim if succeeds and result is some(record) { @geometry.touches(address, size, record.sector) }
-
-  if size == 0 { return none }
-  record = try @find_unfinished()
-  if @geometry.touches(address, size, record.sector) { record } else { none }
-}
-
-fn Journal.find_unfinished(self) -> Record? {
+// Returns the unfinished sector's record, if there is one, or both readings of a record that's in
+// doubt. The spare is read every time, since it may be another driver that left it so.
+fn Journal.find_unfinished(self) -> List<Record> {
   claim never uses Bus except [read_twice]
-  claim if succeeds and result is some(record) { @can_change(record.sector) }
+  claim if succeeds {
+    every record in result { @can_change(record.sector) }
+  }
 
-  record = try Record.decode(read_twice(@geometry, @record_sector, record_size))
-  if not @can_change(record.sector) { return none }
-  if read_twice(@geometry, @copy_sector(), 1)[0] == 0xff { return none }
-  record
+  records = Record.decode(read_twice(@geometry, @record_sector, record_size))
+    .filter(record => @can_change(record.sector))
+  if records.is_empty() or read_twice(@geometry, @copy_sector(), 1)[0] == 0xff { return [] }
+  records
 }
 
 // Whether a sector starts at the address, and is outside the spare.
@@ -255,28 +258,43 @@ fn Journal.can_change(self, sector: Size) -> Bool {
     and sector != @copy_sector()
 }
 
-// Returns the unfinished sector's new bytes. If the copy has gone bad, the checksum can't say
-// where.
-fn Journal.read_copy(self, record: Record) -> List<u8> {
+// Returns the unfinished sector's new bytes. The copy settles any doubt about the record, except
+// which sector it names. If the copy has gone bad, the checksum can't say where.
+fn Journal.read_copy(self, records: [Record]) -> List<u8> {
+  require records.size > 0
+
   claim if succeeds { result.size == @geometry.sector_size }
-  claim if succeeds { crc.crc32(0, result) == record.checksum }
+  claim if succeeds { is_described(result, records) }
+
+  // It never guesses which sector is meant.
+  claim (fails Fault.bad_record(_, _))
+    == any record in records { record.sector != records[0].sector }
 
   // It gives what the copy holds, and finds fault with that only if its checksum is wrong.
-  claim before read_range(_, at, size) { at == @copy_sector() and size == @geometry.sector_size }
+  claim never uses Bus except [read_twice]
+  claim before read_twice(_, at, size) { at == @copy_sector() and size == @geometry.sector_size }
   claim if succeeds {
-    last read_range returned stored and result == [record.first_byte] + stored[1..]
+    last read_twice returned stored and result[1..] == stored[1..]
   }
 
   claim if fails Fault.not_stored(at) {
-    at == @copy_sector()
-      and last read_range returned stored
-      and crc.crc32(0, [record.first_byte] + stored[1..]) != record.checksum
+    at == @copy_sector() and last read_twice returned stored and every record in records {
+      crc.crc32(0, [record.first_byte] + stored[1..]) != record.checksum
+    }
+  }
+
+  sector = records[0].sector
+  if records.first_where(record => record.sector != sector) is some(other) {
+    fail Fault.bad_record(min(sector, other.sector), max(sector, other.sector))
   }
 
   var image = read_twice(@geometry, @copy_sector(), @geometry.sector_size)
-  image[0] = record.first_byte
-  if crc.crc32(0, image) != record.checksum { fail Fault.not_stored(@copy_sector()) }
-  image
+  for record in records {
+    image[0] = record.first_byte
+    if crc.crc32(0, image) == record.checksum { return image }
+  }
+
+  fail Fault.not_stored(@copy_sector())
 }
 
 // Stores a piece that's all in one sector.
@@ -490,8 +508,15 @@ spec fn is_misread(fault: Fault) -> Bool {
   fault is :misread(at) and read_twice failed Fault.misread(at)
 }
 
-spec fn is_bad_copy(fault: Fault) -> Bool {
-  fault is :not_stored(at) and Journal.read_copy failed Fault.not_stored(at)
+spec fn is_bad_spare(fault: Fault) -> Bool {
+  (fault is :not_stored(at) and Journal.read_copy failed Fault.not_stored(at))
+    or (fault is :bad_record(one, other) and Journal.read_copy failed Fault.bad_record(one, other))
+}
+
+spec fn is_described(image: [u8], records: [Record]) -> Bool {
+  image.size > 0 and any record in records {
+    image[0] == record.first_byte and crc.crc32(0, image) == record.checksum
+  }
 }
 
 spec fn was_programmed(address: Int) -> Bool {
