@@ -172,6 +172,9 @@ pub fn Flash.read(edit self, address: Int, size: Int) -> List<u8> fails Fault | 
     has_happened(fault) or is_misread(fault) or is_bad_spare(fault)
   }
 
+  // It stores nothing, so there's nothing to read back.
+  claim never fails Fault.not_stored(_)
+
   // It waits as the driver was told to, and leaves those settings and the geometry alone.
   claim never uses Bus.pause except [wait_until_idle]
   claim before wait_until_idle(polling) { polling == old @polling }

@@ -66,6 +66,7 @@ pub fn Flash.update(edit self, address: Int, bytes: [u8]) fails Fault | Refusal 
 
   claim before erase_sector(layout, _, _) { layout == old @geometry and is_ready_for_step() }
   claim no_step_has_failed() or fails Fault(_)
+  claim if fails Fault.not_stored(wrong) { was_read_back_wrong(wrong) }
 
   // It waits as the driver was told to, and leaves its settings alone.
   claim never uses Bus.pause except [wait_until_idle]
@@ -129,6 +130,7 @@ pub fn Flash.recover(edit self) -> Size? fails Fault uses Bus {
 
   claim before erase_sector(layout, _, _) { layout == old @geometry and is_ready_for_step() }
   claim no_step_has_failed() or fails Fault(_)
+  claim if fails Fault.not_stored(wrong) { was_read_back_wrong(wrong) }
 
   // It waits as the driver was told to, and leaves its settings alone.
   claim never uses Bus.pause except [wait_until_idle]
@@ -517,6 +519,10 @@ spec fn is_described(image: [u8], records: [Record]) -> Bool {
   image.size > 0 and any record in records {
     image[0] == record.first_byte and crc.crc32(0, image) == record.checksum
   }
+}
+
+spec fn was_read_back_wrong(address: Size) -> Bool {
+  program_piece failed Fault.not_stored(address) or erase_sector failed Fault.not_stored(address)
 }
 
 spec fn was_programmed(address: Int) -> Bool {
