@@ -58,6 +58,7 @@ pub type Fault =
   | ignored  // The latch was still set after a program or an erase, so the chip hadn't run it.
   | not_stored(Size)  // The first address that was wrong when it was read back.
   | misread(Size)  // The first address where two reads of the same bytes differed.
+  | bad_copy(Size)  // The address of the unfinished sector, whose copy in the spare has gone bad.
   | bad_record(Size, Size)  // An earlier driver's record is damaged, and may name either sector.
 
 Refusal is Shown {
@@ -84,6 +85,8 @@ Fault is Shown {
       :ignored => "the flash chip ignored a program or an erase, and may be write-protected"
       :not_stored(address) => "the flash chip holds the wrong byte at address {address}"
       :misread(address) => "two reads of flash address {address} gave different bytes"
+      :bad_copy(address) =>
+        "the flash sector at {address} is unfinished, and its copy in the spare has gone bad"
       :bad_record(one, other) =>
         "the flash spare's record is damaged, so the sector at {one} or {other} is unfinished"
     }
@@ -964,7 +967,7 @@ spec fn has_happened_after(earlier_status_reads: Int, fault: Fault) -> Bool {
       and was_last_seen_enabled()
       and 0 < operation_count() == Bus.write_enable.calls.size
     :not_stored(_) => has_fresh_status(earlier_status_reads) and operation_count() > 0
-    :misread(_) | :bad_record(_, _) => false  // These are found in what the spare's helpers read.
+    :misread(_) | :bad_copy(_) | :bad_record(_, _) => false  // See `is_misread` and `is_bad_spare`.
   }
 }
 

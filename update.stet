@@ -279,8 +279,8 @@ fn Journal.read_copy(self, records: [Record]) -> List<u8> {
     last read_twice returned stored and result[1..] == stored[1..]
   }
 
-  claim if fails Fault.not_stored(at) {
-    at == @copy_sector() and last read_twice returned stored and every record in records {
+  claim if fails Fault.bad_copy(at) {
+    at == records[0].sector and last read_twice returned stored and every record in records {
       crc.crc32(0, [record.first_byte] + stored[1..]) != record.checksum
     }
   }
@@ -296,7 +296,7 @@ fn Journal.read_copy(self, records: [Record]) -> List<u8> {
     if crc.crc32(0, image) == record.checksum { return image }
   }
 
-  fail Fault.not_stored(@copy_sector())
+  fail Fault.bad_copy(sector)
 }
 
 // Stores a piece that's all in one sector.
@@ -511,7 +511,7 @@ spec fn is_misread(fault: Fault) -> Bool {
 }
 
 spec fn is_bad_spare(fault: Fault) -> Bool {
-  (fault is :not_stored(at) and Journal.read_copy failed Fault.not_stored(at))
+  (fault is :bad_copy(at) and Journal.read_copy failed Fault.bad_copy(at))
     or (fault is :bad_record(one, other) and Journal.read_copy failed Fault.bad_record(one, other))
 }
 

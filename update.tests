@@ -304,8 +304,8 @@ test "a copy that has gone bad isn't taken for the sector's new bytes" {
   Bus.memory[spare + 4096 + 1000] ^= 1
   before = copy Bus.memory
   var chip = new_driver()
-  expect chip.recover() fails Fault.not_stored(61_440)
-  expect chip.read(each(0, 1000, 4095), 2) fails Fault.not_stored(61_440)
+  expect chip.recover() fails Fault.bad_copy(0)
+  expect chip.read(each(0, 1000, 4095), 2) fails Fault.bad_copy(0)
   expect chip.read(0, 0) == [] and chip.read(4096, 61_440) == before[4096..]
   expect Bus.memory == before
 }

@@ -1,6 +1,6 @@
 // The spare's copy of an unfinished sector goes bad, which isn't the same as a worn spare.
 import flash { Bus, Fault, Flash, fake_geometry }
-import ./settings_chip { fault_of, make_the_cut, new_driver, spare, store_settings }
+import ./settings_chip { make_the_cut, new_driver, spare, store_settings }
 
 with flash
 
@@ -11,13 +11,9 @@ test "a bad copy is reported as that, with its sector's address" {
   spoil_the_copy()
   var chip = new_driver()
   before = copy Bus.memory
-  some(fault) = fault_of(() => match each(0..3) {
-    0 => { _ = chip.read(1000, 10) }
-    1 => { _ = chip.recover() }
-    else => chip.update(4096, "LOG")
-  }) else panic("the call succeeded")
-
-  expect "{fault}" == "the flash sector at 0 is unfinished, and its copy in the spare has gone bad"
+  expect chip.read(1000, 10) fails Fault.bad_copy(0)
+  expect chip.recover() fails Fault.bad_copy(0)
+  expect chip.update(4096, "LOG") fails Fault.bad_copy(0)
   expect Bus.memory == before and chip.read(4096, 3) == "log".bytes
 }
 

@@ -20,6 +20,8 @@ test "each fault has its own message" {
     == "the flash chip ignored a program or an erase, and may be write-protected"
   expect "{Fault.not_stored(256)}" == "the flash chip holds the wrong byte at address 256"
   expect "{Fault.misread(768)}" == "two reads of flash address 768 gave different bytes"
+  expect "{Fault.bad_copy(4096)}"
+    == "the flash sector at 4096 is unfinished, and its copy in the spare has gone bad"
   expect "{Fault.bad_record(0, 4096)}"
     == "the flash spare's record is damaged, so the sector at 0 or 4096 is unfinished"
 }
