@@ -1,6 +1,6 @@
 // The spare's copy of an unfinished sector goes bad, which isn't the same as a worn spare.
 import flash { Bus, Fault, Flash, fake_geometry }
-import ./settings_chip { make_the_cut, new_driver, spare, store_settings }
+import ./settings_chip { cut_the_change, make_the_cut, new_driver, settings, spare, store_settings }
 
 with flash
 
@@ -15,6 +15,22 @@ test "a bad copy is reported as that, with its sector's address" {
   expect chip.recover() fails Fault.bad_copy(0)
   expect chip.update(4096, "LOG") fails Fault.bad_copy(0)
   expect Bus.memory == before and chip.read(4096, 3) == "log".bytes
+}
+
+test "a bad copy doesn't matter if its sector is already right" {
+  cut_the_change(7, :nothing)
+  expect last Bus.erase(address) returned _ and address == spare
+  spoil_the_copy()
+  var chip = new_driver()
+  programs = Bus.program.calls.size
+  Bus.erase_counts.fill(0)
+  expect chip.read(0, 8) == "volume=4".bytes
+  expect chip.recover() == 0
+  expect Bus.program.calls.size == programs and Bus.erase_counts[0] == 0
+  expect chip.recover() is none
+
+  chip.update(7, "5")
+  expect Bus.memory[..spare] == settings("5")
 }
 
 // The lowest bit of the copy's first byte is stuck at one.
