@@ -1,6 +1,9 @@
 // The spare's copy of an unfinished sector goes bad, which isn't the same as a worn spare.
 import flash { Bus, Fault, Flash, fake_geometry }
-import ./settings_chip { cut_the_change, make_the_cut, new_driver, settings, spare, store_settings }
+import ./drawn_calls { Address, Call, Scene, small_spare }
+import ./settings_chip {
+  cut_the_change, fault_of, make_the_cut, new_driver, settings, spare, store_settings,
+}
 
 with flash
 
@@ -31,6 +34,40 @@ test "a bad copy doesn't matter if its sector is already right" {
 
   chip.update(7, "5")
   expect Bus.memory[..spare] == settings("5")
+}
+
+type Bit = Int where 0 <= it <= 7
+
+test "a bad copy changes no call's outcome, unless the sector's new bytes are nowhere else" (
+  scene: Scene,
+  call: Call,
+  place: Address,
+  bit: Bit,
+) {
+  var chip = scene.driver()
+  with Bus = scene.chip(each(:everything, :scatter(1))) {
+    before = copy Bus.memory
+    unfinished = chip.recover()
+    is_only_in_copy = Bus.memory[..small_spare] != before[..small_spare]
+
+    Bus.memory = before
+    answer = call.make(edit chip)
+    wanted = copy Bus.memory[..small_spare]
+
+    // The copy's first byte is only a marker.
+    var spoiled = before
+    spoiled[small_spare + 65 + place % 63] ^= 1 << bit
+    Bus.memory = spoiled
+    fault = fault_of(() => {
+      told = call.make(edit chip)
+      expect told == answer and Bus.memory[..small_spare] == wanted
+    })
+
+    if fault is some(found) {
+      expect is_only_in_copy and found is :bad_copy(sector) and sector == unfinished
+      expect Bus.memory == spoiled
+    }
+  }
 }
 
 // The lowest bit of the copy's first byte is stuck at one.
