@@ -44,7 +44,7 @@
 - A read of an unfinished sector gives those new bytes, from the spare's copy, whatever the sector itself holds. That keeps rule 11, and a recovery changes nothing that I've read outside the spare.
 - A driver remembers nothing between calls, so it sees a sector that another driver left unfinished.
 - Updating or recovering without a spare is my mistake, and panics as a bad geometry does. It isn't a refusal.
-- If the spare's copy of an unfinished sector goes bad, recovering fails with `bad_copy`, and changes nothing. So does a read that touches the sector, even if its own bytes of the copy are good, since the checksum can't say which are. The sector stays unfinished.
+- If the spare's copy of an unfinished sector goes bad, but the sector itself has the record's checksum and first byte, it counts as holding its new bytes, and every call works as usual. Otherwise recovering fails with `bad_copy`, and changes nothing. So does a read that touches the sector, even if its own bytes of the copy are good, since the checksum can't say which are. The sector stays unfinished.
 - Rules 11 and 12 need every driver of a chip to have the same spare. What one without it does to an unfinished sector can't be told from a cut.
 - The spare may be read, and old data in it stays until an update has a sector to change.
 - The fake counts only the programs and erases that it accepts, both toward a power cut and in its counts of erases. An erase that's cut counts, however little of it was done. The transfer that's cut fails too, and a pause never does.

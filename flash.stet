@@ -130,15 +130,19 @@ pub fn Flash.read(edit self, address: Int, size: Int) -> List<u8> fails Fault | 
   claim before Bus.read { was_last_seen_idle() }
   claim never uses Bus except [Bus.status, Bus.read, Bus.pause]
 
-  // Apart from looking in the spare, it only reads the range.
+  // Apart from looking in the spare and checking the unfinished sector, it only reads the range.
   claim never uses Bus.read except [read_range]
   claim before Bus.read(at, count) {
-    (address <= at and at + count <= address + size) or (old self).is_in_spare(at, count)
+    (address <= at and at + count <= address + size)
+      or (old self).is_in_spare(at, count)
+      or is_in_unfinished_sector(old @geometry, at, count)
   }
 
   claim before read_range(layout, at, count) {
     layout == old @geometry
-      and ((at == address and count == size) or (size > 0 and (old self).is_in_spare(at, count)))
+      and ((at == address and count == size)
+        or (size > 0 and (old self).is_in_spare(at, count))
+        or (size > 0 and is_in_unfinished_sector(layout, at, count)))
   }
 
   // Without a spare, it returns what it found there. With one, `read_as_recovered` does the work.

@@ -97,7 +97,7 @@ pub fn Flash.recover(edit self) -> Size? fails Fault uses Bus {
   claim never uses Bus except [
     wait_until_idle,
     Journal.find_unfinished,
-    Journal.read_copy,
+    Journal.read_new_bytes,
     Journal.finish_change,
   ]
   claim before Journal.finish_change(journal, sector, image) {
@@ -141,12 +141,12 @@ pub fn Flash.recover(edit self) -> Size? fails Fault uses Bus {
   _ = wait_until_idle(@polling)
   records = journal.find_unfinished()
   record = try records.first()
-  journal.finish_change(record.sector, journal.read_copy(records))
+  journal.finish_change(record.sector, journal.read_new_bytes(records))
   record.sector
 }
 
 // Returns the range as a recovery would leave it. The unfinished sector may hold a mixture, so its
-// bytes come from the spare's copy.
+// bytes have to pass the record's checksum.
 fn Journal.read_as_recovered(self, address: Size, size: Size) -> List<u8> {
   require @geometry.holds(address, size)
 
@@ -156,7 +156,7 @@ fn Journal.read_as_recovered(self, address: Size, size: Size) -> List<u8> {
   }
 
   claim if succeeds and size > 0 { Journal.find_unfinished returned _ }
-  claim before Journal.read_copy(journal, wanted) {
+  claim before Journal.read_new_bytes(journal, wanted) {
     journal == self
       and last Journal.find_unfinished returned records
       and wanted == records
@@ -164,22 +164,22 @@ fn Journal.read_as_recovered(self, address: Size, size: Size) -> List<u8> {
   }
 
   claim if succeeds {
-    Journal.read_copy called
+    Journal.read_new_bytes called
       or every Journal.find_unfinished returned found {
         every record in found { not @geometry.touches(address, size, record.sector) }
       }
   }
 
-  // That sector's bytes are the checked copy's, and all others are what the chip gave.
+  // That sector's bytes are the checked ones, and all others are what the chip gave.
   claim if succeeds {
     last read_range(_, at, count) returned stored
       and at == address
       and count == size
       and result.size == size
-      and if Journal.read_copy never called {
+      and if Journal.read_new_bytes never called {
         result == stored
       } else {
-        last Journal.read_copy(_, unfinished) returned image
+        last Journal.read_new_bytes(_, unfinished) returned image
           and is_described(image, unfinished)
           and every index in 0..size {
             offset = address + index - unfinished[0].sector
@@ -192,7 +192,7 @@ fn Journal.read_as_recovered(self, address: Size, size: Size) -> List<u8> {
   records: List<Record> = if size > 0 { @find_unfinished() } else { [] }
   record = records.first_where(found => @geometry.touches(address, size, found.sector))
     else return read_range(@geometry, address, size)
-  image = @read_copy(records)
+  image = @read_new_bytes(records)
   var bytes = read_range(@geometry, address, size)
   start = max(address, record.sector)
   end = min(address + size, record.sector + image.size)
@@ -260,10 +260,11 @@ fn Journal.can_change(self, sector: Size) -> Bool {
     and sector != @copy_sector()
 }
 
-// Returns the unfinished sector's new bytes. The copy settles any doubt about the record, except
-// which sector it names. If the copy has gone bad, the checksum can't say where.
-fn Journal.read_copy(self, records: [Record]) -> List<u8> {
-  require records.size > 0
+// Returns the unfinished sector's new bytes. The checksum settles any doubt about the record,
+// except which sector it names. If the copy has gone bad, the checksum can't say where, so they're
+// lost unless the sector already holds them.
+fn Journal.read_new_bytes(self, records: [Record]) -> List<u8> {
+  require records.size > 0, @can_change(records[0].sector)
 
   claim if succeeds { result.size == @geometry.sector_size }
   claim if succeeds { is_described(result, records) }
@@ -272,17 +273,29 @@ fn Journal.read_copy(self, records: [Record]) -> List<u8> {
   claim (fails Fault.bad_record(_, _))
     == any record in records { record.sector != records[0].sector }
 
-  // It gives what the copy holds, and finds fault with that only if its checksum is wrong.
+  // It gives what the copy holds if that fits, or else what the sector does, and finds fault only
+  // if neither fits.
   claim never uses Bus except [read_twice]
-  claim before read_twice(_, at, size) { at == @copy_sector() and size == @geometry.sector_size }
-  claim if succeeds {
-    last read_twice returned stored and result[1..] == stored[1..]
+  claim before read_twice(_, at, size) {
+    size == @geometry.sector_size
+      and if read_twice never called {
+        at == @copy_sector()
+      } else {
+        at == records[0].sector and last read_twice returned saved and every record in records {
+          crc.crc32(0, [record.first_byte] + saved[1..]) != record.checksum
+        }
+      }
   }
 
-  claim if fails Fault.bad_copy(at) {
-    at == records[0].sector and last read_twice returned stored and every record in records {
-      crc.crc32(0, [record.first_byte] + stored[1..]) != record.checksum
-    }
+  claim if succeeds {
+    last read_twice(_, at, _) returned stored
+      and if at == @copy_sector() { result[1..] == stored[1..] } else { result == stored }
+  }
+
+  claim if fails Fault.bad_copy(named) {
+    last read_twice(_, at, _) returned stored
+      and named == at == records[0].sector
+      and not is_described(stored, records)
   }
 
   sector = records[0].sector
@@ -294,6 +307,11 @@ fn Journal.read_copy(self, records: [Record]) -> List<u8> {
   for record in records {
     image[0] = record.first_byte
     if crc.crc32(0, image) == record.checksum { return image }
+  }
+
+  stored = read_twice(@geometry, sector, @geometry.sector_size)
+  for record in records {
+    if stored[0] == record.first_byte and crc.crc32(0, stored) == record.checksum { return stored }
   }
 
   fail Fault.bad_copy(sector)
@@ -511,8 +529,16 @@ spec fn is_misread(fault: Fault) -> Bool {
 }
 
 spec fn is_bad_spare(fault: Fault) -> Bool {
-  (fault is :bad_copy(at) and Journal.read_copy failed Fault.bad_copy(at))
-    or (fault is :bad_record(one, other) and Journal.read_copy failed Fault.bad_record(one, other))
+  (fault is :bad_copy(at) and Journal.read_new_bytes failed Fault.bad_copy(at))
+    or (fault is :bad_record(one, other)
+      and Journal.read_new_bytes failed Fault.bad_record(one, other))
+}
+
+spec fn is_in_unfinished_sector(layout: Geometry, address: Int, size: Int) -> Bool {
+  last Journal.find_unfinished returned records
+    and records.size > 0
+    and records[0].sector <= address
+    and address + size <= records[0].sector + layout.sector_size
 }
 
 spec fn is_described(image: [u8], records: [Record]) -> Bool {

@@ -1,7 +1,9 @@
 // One read comes back wrong from a sound chip, and the bus doesn't notice.
 import flash { Bus, Fault }
 import ./drawn_calls { Call, Changes, Scene, small_spare }
-import ./settings_chip { fault_of, make_the_cut, new_driver, settings, spare, store_settings }
+import ./settings_chip {
+  cut_the_change, fault_of, make_the_cut, new_driver, settings, spare, store_settings,
+}
 
 with flash
 
@@ -79,6 +81,24 @@ test "a missed read of the record doesn't let an update overwrite the copy" {
 
   chip.update(4096, "LOG")
   expect chip.read(1000, 10) == "serial=A17".bytes and chip.read(4096, 3) == "LOG".bytes
+}
+
+test "one wrong read doesn't make a sector that's right look lost, when its copy is bad" {
+  cut_the_change(7, :nothing)
+  Bus.memory[64_440] &= 0xfe
+  var chip = new_driver()
+  before = copy Bus.memory
+  earlier_reads = Bus.read.calls.size
+  expect chip.recover() == 0
+
+  for reads_left in 0..Bus.read.calls.size - earlier_reads {
+    Bus.memory = before
+    with Bus = OneWrongRead { reads_left, garble: :flipped_bit(0) } {
+      expect chip.recover() fails Fault(fault) and fault is :misread(_) | :not_stored(_)
+    }
+
+    expect chip.read(0, 4096) == settings("4")[..4096]
+  }
 }
 
 test "a call with one wrong read does as it would with none, or stops and can be repeated" (
