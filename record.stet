@@ -7,33 +7,23 @@
 // `checksum` is the CRC-32 of the sector's new bytes, and `first_byte` is the first of them.
 pub data Record { sector: Size, checksum: u32, first_byte: u8 }
 
-// Tells a record from old data whose halves happen to match, such as zeros before erased bytes.
-const tag = "update/"
-
-// The parity is a digit after the tag. Earlier drivers always wrote this one, which says nothing.
-const no_parity: u8 = '1'
+// A body begins with a head, which tells it from old data whose halves happen to match, such as
+// zeros before erased bytes. The head also gives the parity of the rest, unless an earlier driver
+// wrote it.
+const even_head = "update/2".bytes.load_be64(0)
+const odd_head = "update/3".bytes.load_be64(0)
+const earlier_head = "update/1".bytes.load_be64(0)
 
 const body_size = 21
 
 pub const record_size = 2 * body_size
 
-fn Record.parity(self) -> u8 {
-  ones = (u64(@sector) ^ u64(@checksum) ^ u64(@first_byte)).count_ones()
-  if ones % 2 == 0 { '2' } else { '3' }
-}
-
 pub fn Record.encode(self) -> [u8; record_size] {
-  claim result.starts_with(tag) and result[7] == @parity() and has_matching_halves(result)
-  claim result.load_be64(8) == @sector and result.load_be32(16) == @checksum
-  claim result[20] == @first_byte
+  claim Body.load(result, 0) == @body() and Body.load(result, body_size) == @body().flipped()
 
   var bytes: [u8; record_size] = [0; record_size]
-  bytes[..7].copy_from(tag)
-  bytes[7] = @parity()
-  bytes.store_be64(8, u64(@sector))
-  bytes.store_be32(16, @checksum)
-  bytes[20] = @first_byte
-  for at in 0..body_size { bytes[body_size + at] = ~bytes[at] }
+  @body().store(edit bytes, 0)
+  @body().flipped().store(edit bytes, body_size)
   bytes
 }
 
@@ -41,34 +31,95 @@ pub fn Record.encode(self) -> [u8; record_size] {
 // driver wrote it, and then a bit went wrong.
 pub fn Record.decode(bytes: [u8]) -> List<Record> {
   require bytes.size == record_size
-  claim every record: Record {
-    if bytes == record.encode() { result == [record] }
-  }
 
-  var second_body: [u8; body_size] = [0; body_size], wrong_bits = 0
-  for at in 0..body_size {
-    second_body[at] = ~bytes[body_size + at]
-    wrong_bits += (bytes[at] ^ second_body[at]).count_ones()
-  }
-
+  first = Body.load(bytes, 0)
+  second = Body.load(bytes, body_size).flipped()
   var records = List<Record>()
-  if wrong_bits > 1 { return records }
-  if decode_body(bytes[..body_size]) is some(record) { records.push(record) }
-  if decode_body(second_body) is some(record) { records.push_unique(record) }
+  if first.distance(second) > 1 { return records }
+  if first.record() is some(record) { records.push(record) }
+  if second.record() is some(record) { records.push_unique(record) }
   records
 }
 
-fn decode_body(body: [u8]) -> Record? {
-  require body.size == body_size
+// One half of a record, which may be damaged.
+data Body { head: u64, sector: u64, checksum: u32, first_byte: u8 }
 
-  if not body.starts_with(tag) { return none }
-  sector = try Size.of(body.load_be64(8))
-  record = Record { sector, checksum: body.load_be32(16), first_byte: body[20] }
-  if body[7] == record.parity() or body[7] == no_parity { record } else { none }
+fn Body.load(bytes: [u8], at: Size) -> Body {
+  require at + body_size <= bytes.size
+
+  Body {
+    head: bytes.load_be64(at),
+    sector: bytes.load_be64(at + 8),
+    checksum: bytes.load_be32(at + 16),
+    first_byte: bytes[at + 20],
+  }
 }
 
-spec fn has_matching_halves(bytes: [u8]) -> Bool {
-  bytes.size == record_size and every at in 0..body_size { bytes[body_size + at] == ~bytes[at] }
+fn Body.store(self, edit bytes: [u8], at: Size) {
+  require at + body_size <= bytes.size
+
+  bytes.store_be64(at, @head)
+  bytes.store_be64(at + 8, @sector)
+  bytes.store_be32(at + 16, @checksum)
+  bytes[at + 20] = @first_byte
+}
+
+fn Body.flipped(self) -> Body {
+  Body { head: ~@head, sector: ~@sector, checksum: ~@checksum, first_byte: ~@first_byte }
+}
+
+// In how many bits the two differ.
+fn Body.distance(self, other: Body) -> Int {
+  (@head ^ other.head).count_ones()
+    + (@sector ^ other.sector).count_ones()
+    + (@checksum ^ other.checksum).count_ones()
+    + (@first_byte ^ other.first_byte).count_ones()
+}
+
+fn Body.record(self) -> Record? {
+  record = Record { sector: try Size.of(@sector), checksum: @checksum, first_byte: @first_byte }
+  if @head == record.head() or @head == earlier_head { record } else { none }
+}
+
+fn Record.head(self) -> u64 {
+  ones = u64(@sector).count_ones() + @checksum.count_ones() + @first_byte.count_ones()
+  if ones % 2 == 0 { even_head } else { odd_head }
+}
+
+fn Record.body(self) -> Body {
+  Body { head: @head(), sector: u64(@sector), checksum: @checksum, first_byte: @first_byte }
+}
+
+// One half is as it was written, and the other is at most one bit from it.
+spec fn is_within_one_bit(bytes: [u8], record: Record) -> Bool {
+  bytes.size == record_size
+    and Body.load(bytes, 0).distance(Body.load(bytes, body_size).flipped()) <= 1
+    and (Body.load(bytes, 0) == record.body()
+      or Body.load(bytes, body_size).flipped() == record.body())
+}
+
+pub proof fn survives_one_wrong_bit(record: Record, bytes: [u8]) {
+  require is_within_one_bit(bytes, record)
+  claim Record.decode(bytes) == [record]
+
+  first = Body.load(bytes, 0)
+  second = Body.load(bytes, body_size).flipped()
+  prove record.body().record() == record
+  prove first.distance(second) == second.distance(first)
+  if first == record.body() {
+    is_no_other_record(record, second)
+  } else {
+    is_no_other_record(record, first)
+  }
+}
+
+pub proof fn reads_back(record: Record) {
+  claim Record.decode(record.encode()) == [record]
+
+  prove record.body().flipped().flipped() == record.body()
+  prove record.body().distance(record.body()) == 0
+
+  survives_one_wrong_bit(record, record.encode())
 }
 
 // `torn` has a one bit wherever the record has, as it does however a program of the record or an
@@ -77,4 +128,67 @@ pub proof fn is_itself_or_no_record(record: Record, torn: [u8]) {
   require torn.size == record_size
   require every at in 0..record_size { (torn[at] & record.encode()[at]) == record.encode()[at] }
   claim Record.decode(torn) == [record] or Record.decode(torn).is_empty()
+
+  loading_keeps_ones(torn, record.encode(), 0)
+  loading_keeps_ones(torn, record.encode(), body_size)
+  if Body.load(torn, 0).distance(Body.load(torn, body_size).flipped()) <= 1 {
+    has_a_whole_half(record.body(), Body.load(torn, 0), Body.load(torn, body_size))
+    survives_one_wrong_bit(record, torn)
+  }
+}
+
+// One wrong bit in a field changes the parity, so the head no longer fits.
+proof fn is_no_other_record(record: Record, body: Body) {
+  require record.body().distance(body) <= 1
+  claim body.record() is none or body.record() == record
+
+  good = record.body()
+  prove if (good.head ^ body.head).count_ones() == 0 { good.head == body.head }
+  counts_differences(good.sector, body.sector)
+  counts_differences(good.checksum, body.checksum)
+  counts_differences(good.first_byte, body.first_byte)
+  prove (u64(good.checksum) ^ u64(body.checksum)).count_ones()
+    == (good.checksum ^ body.checksum).count_ones()
+  prove (u64(good.first_byte) ^ u64(body.first_byte)).count_ones()
+    == (good.first_byte ^ body.first_byte).count_ones()
+  prove u64(good.checksum).count_ones() == good.checksum.count_ones()
+  prove u64(body.checksum).count_ones() == body.checksum.count_ones()
+  prove u64(good.first_byte).count_ones() == good.first_byte.count_ones()
+  prove u64(body.first_byte).count_ones() == body.first_byte.count_ones()
+}
+
+proof fn counts_differences(a: u64, b: u64) {
+  claim if (a ^ b).count_ones() == 0 { a == b }
+  claim if (a ^ b).count_ones() == 1 { a.count_ones() % 2 != b.count_ones() % 2 }
+}
+
+spec fn Body.has_ones_of(self, other: Body) -> Bool {
+  (@head & other.head) == other.head
+    and (@sector & other.sector) == other.sector
+    and (@checksum & other.checksum) == other.checksum
+    and (@first_byte & other.first_byte) == other.first_byte
+}
+
+proof fn loading_keeps_ones(torn: [u8], whole: [u8], at: Size) {
+  require torn.size == record_size, whole.size == record_size, at == 0 or at == body_size
+  require every i in 0..record_size { (torn[i] & whole[i]) == whole[i] }
+  claim Body.load(torn, at).has_ones_of(Body.load(whole, at))
+}
+
+proof fn has_a_whole_half(good: Body, first: Body, second: Body) {
+  require first.has_ones_of(good), second.has_ones_of(good.flipped())
+  require first.distance(second.flipped()) <= 1
+  claim first == good or second.flipped() == good
+
+  other = second.flipped()
+  lies_between(first.head, good.head, other.head)
+  lies_between(first.sector, good.sector, other.sector)
+  lies_between(first.checksum, good.checksum, other.checksum)
+  lies_between(first.first_byte, good.first_byte, other.first_byte)
+}
+
+proof fn lies_between(more: u64, good: u64, fewer: u64) {
+  require (more & good) == good, (good & fewer) == fewer
+  claim if (more ^ fewer).count_ones() == 0 { more == good and fewer == good }
+  claim if (more ^ fewer).count_ones() == 1 { more == good or fewer == good }
 }
