@@ -241,10 +241,20 @@ fn Flash.check_finished(self, address: Size, size: Size) {
 // Returns the unfinished sector's record, if there is one, or both readings of a record that's in
 // doubt. The spare is read every time, since it may be another driver that left it so.
 fn Journal.find_unfinished(self) -> List<Record> {
-  claim never uses Bus except [read_twice]
   claim if succeeds {
     every record in result { @can_change(record.sector) }
   }
+
+  // It only reads the spare, and stops at its first fault.
+  claim never uses Bus except [read_twice]
+  claim before read_range(layout, at, size) { layout == @geometry and @is_in_spare(at, size) }
+  claim before Bus.read(at, size) {
+    @is_in_spare(at, size) and @geometry.is_in_one_page(at, size)
+  }
+
+  claim before Bus.read { bus_has_worked() }
+  claim bus_has_worked() or fails Fault(_)
+  claim if fails Fault(fault) { is_bus_fault(fault) or is_misread(fault) }
 
   records = Record.decode(read_twice(@geometry, @record_sector, record_size))
     .filter(record => @can_change(record.sector))
@@ -296,6 +306,24 @@ fn Journal.read_new_bytes(self, records: [Record]) -> List<u8> {
     last read_twice(_, at, _) returned stored
       and named == at == records[0].sector
       and not is_described(stored, records)
+  }
+
+  // It only reads those two sectors, and stops at its first fault.
+  claim before read_range(layout, at, size) {
+    layout == @geometry
+      and size == @geometry.sector_size
+      and (at == @copy_sector() or at == records[0].sector)
+  }
+
+  claim before Bus.read(at, size) {
+    @is_in_spare(at, size)
+      or (records[0].sector <= at and at + size <= records[0].sector + @geometry.sector_size)
+  }
+
+  claim before Bus.read { bus_has_worked() }
+  claim bus_has_worked() or fails Fault(_)
+  claim if fails Fault(fault) {
+    is_bus_fault(fault) or is_misread(fault) or fault is :bad_copy(_) | :bad_record(_, _)
   }
 
   sector = records[0].sector
@@ -358,6 +386,7 @@ fn Journal.update_sector(self, address: Size, piece: [u8]) {
 
   claim before erase_sector(layout, _, _) { layout == @geometry and is_still_ready() }
   claim if succeeds { is_still_ready() } else { fails Fault(_) }
+  claim if fails Fault.not_stored(wrong) { was_read_back_wrong(wrong) }
 
   offset = address % @geometry.sector_size
   sector = address - offset
@@ -470,6 +499,7 @@ fn Journal.store_sector(self, sector: Size, image: [u8]) {
 
   claim before erase_sector(layout, _, _) { layout == @geometry and is_still_ready() }
   claim if succeeds { is_still_ready() } else { fails Fault(_) }
+  claim if fails Fault.not_stored(wrong) { was_read_back_wrong(wrong) }
 
   var stored = read_twice(@geometry, sector, image.size)
   if find_conflict(stored, image) is not none {
@@ -500,7 +530,8 @@ fn read_twice(layout: Geometry, address: Size, size: Size) -> List<u8> {
 
   claim never uses Bus except [read_range]
   claim before read_range(_, at, count) { at == address and count == size }
-  claim if succeeds { result.size == size and read_range.calls.size == 2 }
+  claim if succeeds { result.size == size }
+  claim if succeeds { read_range.calls.size == 2 }
   claim if succeeds {
     every read_range returned stored { stored == result }
   }
@@ -510,6 +541,15 @@ fn read_twice(layout: Geometry, address: Size, size: Size) -> List<u8> {
       and last read_range returned latest
       and any read_range returned stored { stored[at - address] != latest[at - address] }
   }
+
+  // It stays in the range, and stops at its first fault.
+  claim before Bus.read(at, count) {
+    address <= at and at + count <= address + size and layout.is_in_one_page(at, count)
+  }
+
+  claim before Bus.read { bus_has_worked() }
+  claim bus_has_worked() or fails Fault(_)
+  claim if fails Fault(fault) { fault is :misread(_) or is_bus_fault(fault) }
 
   first = read_range(layout, address, size)
   second = read_range(layout, address, size)
