@@ -38,9 +38,10 @@ def setUpModule():
     run("stet", "needs", "--fix")
 
 
-def build(name):
+def build(name, *modules):
     """Builds a program from tests/user beside the README's files, and returns its path."""
-    shutil.copy(package / f"tests/user/{name}.stet", project / "src")
+    for module in name, *modules:
+        shutil.copy(package / f"tests/user/{module}.stet", project / "src")
     run("stet", "build", f"src/{name}.stet", "--dev", "-o", f"tmp/{name}")
     return project / "tmp" / name
 
@@ -168,6 +169,18 @@ class NoisyChip(Chip):
         connection.sendall(answer + b"\0" if kind_of(self.commands[-1]) == self.kind else answer)
 
 
+class LongChip(Chip):
+    """Has 16 MiB, so a program gives up on reading it while replies are still coming."""
+
+    def __init__(self):
+        super().__init__()
+        self.memory = bytearray(16 << 20)
+
+    def serve(self, listener):
+        with suppress(ConnectionError):
+            super().serve(listener)
+
+
 def enabled(command):
     return ["write_enable", "status", command, "status", "status"]
 
@@ -252,10 +265,21 @@ class SimulatedBus(unittest.TestCase):
 
 class LargeChip(unittest.TestCase):
     def test_all_of_a_large_chip_is_updated_and_then_read_before_recovery(self):
-        self.assertEqual(run(build("large")), [
+        self.assertEqual(run(build("large", "memory_bus")), [
             "stored: true, most erases of a sector: 1, of a spare sector: 4094",
             "left erased: true, read as new: true",
         ])
+
+
+class Deadlines(unittest.TestCase):
+    def test_a_deadline_is_told_as_a_timeout_on_a_bus_that_never_waits(self):
+        self.assertEqual(run(build("out_of_time", "memory_bus")), ["the flash bus timed out"] * 40)
+
+    def test_a_deadline_is_told_from_a_cancel_while_the_chip_is_answering(self):
+        long_read = build("long_read")
+        for _ in range(10):
+            self.assertEqual(LongChip().run(long_read, "--by", "deadline"), ["the flash bus timed out"])
+            self.assertEqual(LongChip().run(long_read, "--by", "cancel"), ["the flash call was canceled"])
 
 
 class Misuses(unittest.TestCase):

@@ -1,41 +1,7 @@
 // Updates every byte outside the spare of a 16 MiB chip in memory, in one call. Then it reads all
 // of the chip in one call, while a sector is unfinished.
-import acme/flash { Bus, Fault, Flash, Geometry, Status }
-
-const layout = Geometry { page_size: 256, sector_size: 4096, size: 16 << 20 }
-const spare = layout.size - 2 * layout.sector_size
-
-type MemoryBus { memory: List<u8>, erases: List<Int>, is_write_enabled: Bool = false }
-
-MemoryBus is Bus {
-  fn write_enable(edit self) -> Bus.write_enable {
-    @is_write_enabled = true
-    :done
-  }
-
-  fn program(edit self, address: Size, bytes: [u8]) -> Bus.program {
-    for index, byte in bytes { @memory[address + index] &= byte }
-    @is_write_enabled = false
-    :done
-  }
-
-  fn erase(edit self, address: Size) -> Bus.erase {
-    @memory[address..address + layout.sector_size].fill(0xff)
-    @erases[address / layout.sector_size] += 1
-    @is_write_enabled = false
-    :done
-  }
-
-  fn status(self) -> Bus.status {
-    :ok(Status { is_busy: false, is_write_enabled: @is_write_enabled })
-  }
-
-  fn read(self, address: Size, size: Size) -> Bus.read {
-    :ok(copy @memory[address..address + size])
-  }
-
-  fn pause(self, _time: Duration) -> Bus.pause { :done }
-}
+import acme/flash { Bus, Fault, Flash }
+import ./memory_bus { MemoryBus, layout, spare }
 
 // The power is lost once the sector in the middle of the chip has been erased.
 type CutInTheMiddle {}
@@ -53,8 +19,7 @@ CutInTheMiddle is Bus {
 
 fn main() {
   var chip = Flash.new(layout, spare: spare)
-  var bus = MemoryBus { memory: List.filled(layout.size, u8(0)), erases: List.filled(4096, 0) }
-  bus.memory[spare..].fill(0xff)
+  var bus = MemoryBus.new()
   bytes = List.filled_by(spare, index => u8(index % 251))
   with Bus = edit bus { chip.update(0, bytes) }
 
