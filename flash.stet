@@ -52,7 +52,7 @@ pub type Fault =
   | bus_failed(Text)
   | bad_reply
   | timed_out  // The caller's deadline passed, or the bus's did.
-  | canceled
+  | canceled   // The caller was canceled, or its deadline passed. Only the caller can ask which.
   | still_busy(Duration)
   | not_enabled  // The latch wasn't set by a write-enable, as happens when there's no chip.
   | ignored  // The latch was still set after a program or an erase, so the chip hadn't run it.
@@ -79,7 +79,7 @@ Fault is Shown {
       :bus_failed(reason) => "the flash bus failed: {reason}"
       :bad_reply => "the flash bus gave a malformed reply"
       :timed_out => "the flash bus timed out"
-      :canceled => "the flash call was canceled"
+      :canceled => "the flash call was canceled, or its deadline passed"
       :still_busy(limit) => "the flash chip was still busy after its busy_limit of {limit}"
       :not_enabled => "the flash chip didn't accept a write-enable"
       :ignored => "the flash chip ignored a program or an erase, and may be write-protected"

@@ -185,6 +185,12 @@ def enabled(command):
     return ["write_enable", "status", command, "status", "status"]
 
 
+interruptions = {
+    "cancel": "the flash call was canceled, or its deadline passed",
+    "deadline": "the flash bus timed out",
+}
+
+
 class ReadmeBus(unittest.TestCase):
     @classmethod
     def setUpClass(cls):
@@ -236,9 +242,8 @@ class ReadmeBus(unittest.TestCase):
         self.assertEqual(chip.commands, ["status"])
 
     def test_an_interrupted_transfer_is_reported_as_that_and_nothing_more_is_sent(self):
-        faults = {"cancel": "the flash call was canceled", "deadline": "the flash bus timed out"}
         for kind in command_kinds:
-            for interruption, fault in faults.items():
+            for interruption, fault in interruptions.items():
                 with self.subTest(kind=kind, by=interruption):
                     chip = SilentChip(kind)
                     lines = chip.run(self.interrupted, "--by", interruption)
@@ -275,11 +280,15 @@ class Deadlines(unittest.TestCase):
     def test_a_deadline_is_told_as_a_timeout_on_a_bus_that_never_waits(self):
         self.assertEqual(run(build("out_of_time", "memory_bus")), ["the flash bus timed out"] * 40)
 
+    def test_a_deadline_is_told_from_a_cancel_on_the_fake(self):
+        shutil.copy(package / "tests/user/deadline.tests", project / "src")
+        run("stet", "test", "src/deadline.tests")
+
     def test_a_deadline_is_told_from_a_cancel_while_the_chip_is_answering(self):
         long_read = build("long_read")
         for _ in range(10):
-            self.assertEqual(LongChip().run(long_read, "--by", "deadline"), ["the flash bus timed out"])
-            self.assertEqual(LongChip().run(long_read, "--by", "cancel"), ["the flash call was canceled"])
+            for interruption, fault in interruptions.items():
+                self.assertEqual(LongChip().run(long_read, "--by", interruption), [fault])
 
 
 class Misuses(unittest.TestCase):

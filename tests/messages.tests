@@ -13,7 +13,7 @@ test "each fault has its own message" {
   expect "{Fault.bus_failed("unplugged")}" == "the flash bus failed: unplugged"
   expect "{Fault.bad_reply}" == "the flash bus gave a malformed reply"
   expect "{Fault.timed_out}" == "the flash bus timed out"
-  expect "{Fault.canceled}" == "the flash call was canceled"
+  expect "{Fault.canceled}" == "the flash call was canceled, or its deadline passed"
   expect "{Fault.still_busy(5s)}" == "the flash chip was still busy after its busy_limit of 5s"
   expect "{Fault.not_enabled}" == "the flash chip didn't accept a write-enable"
   expect "{Fault.ignored}"

@@ -4,6 +4,7 @@ import net
 import settings
 import tasks
 import acme/flash { Bus, Flash, Geometry }
+import ./deadline { with_deadline }
 import ./programmer { Programmer }
 
 type Interruption = deadline | cancel
@@ -14,7 +15,7 @@ Options is cli.Cli { by as "--by" }
 
 fn read_all(limit: Duration) {
   var chip = Flash.new(Geometry { page_size: 256, sector_size: 4096, size: 16 << 20 })
-  _ = tasks.limit_waits(limit, () => chip.read(0, 16 << 20)) catch e { Console.print("{e}") }
+  _ = with_deadline(limit, () => chip.read(0, 16 << 20)) catch e { Console.print("{e}") }
 }
 
 fn main() -> u8 {
