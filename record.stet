@@ -104,8 +104,6 @@ pub proof fn survives_one_wrong_bit(record: Record, bytes: [u8]) {
 
   first = Body.load(bytes, 0)
   second = Body.load(bytes, body_size).flipped()
-  prove record.body().record() == record
-  prove first.distance(second) == second.distance(first)
   if first == record.body() {
     is_no_other_record(record, second)
   } else {
@@ -116,10 +114,7 @@ pub proof fn survives_one_wrong_bit(record: Record, bytes: [u8]) {
 pub proof fn reads_back(record: Record) {
   claim Record.decode(record.encode()) == [record]
 
-  prove record.body().flipped().flipped() == record.body()
   prove record.body().distance(record.body()) == 0
-
-  survives_one_wrong_bit(record, record.encode())
 }
 
 // `torn` has a one bit wherever the record has, as it does however a program of the record or an
