@@ -255,6 +255,7 @@ fn Journal.find_unfinished(self) -> List<Record> {
   claim before Bus.read { bus_has_worked() }
   claim bus_has_worked() or fails Fault(_)
   claim if fails Fault(fault) { is_bus_fault(fault) or is_misread(fault) }
+  claim if succeeds { no_step_has_failed() }
 
   records = Record.decode(read_twice(@geometry, @record_sector, record_size))
     .filter(record => @can_change(record.sector))
@@ -291,9 +292,9 @@ fn Journal.read_new_bytes(self, records: [Record]) -> List<u8> {
       and if read_twice never called {
         at == @copy_sector()
       } else {
-        at == records[0].sector and last read_twice returned saved and every record in records {
-          crc.crc32(0, [record.first_byte] + saved[1..]) != record.checksum
-        }
+        at == records[0].sector
+          and last read_twice returned saved
+          and every record in records { not is_copy_for(saved, record) }
       }
   }
 
@@ -322,6 +323,7 @@ fn Journal.read_new_bytes(self, records: [Record]) -> List<u8> {
 
   claim before Bus.read { bus_has_worked() }
   claim bus_has_worked() or fails Fault(_)
+  claim if succeeds { no_step_has_failed() }
   claim if fails Fault(fault) {
     is_bus_fault(fault) or is_misread(fault) or fault is :bad_copy(_) | :bad_record(_, _)
   }
@@ -332,8 +334,14 @@ fn Journal.read_new_bytes(self, records: [Record]) -> List<u8> {
   }
 
   var image = read_twice(@geometry, @copy_sector(), @geometry.sector_size)
-  for record in records {
+  spec as_read = image
+  for index, record in records {
+    // The claim on when the sector itself is read rests on these.
+    invariant image.size == as_read.size and image[1..] == as_read[1..]
+    invariant every earlier in records[..index] { not is_copy_for(as_read, earlier) }
+
     image[0] = record.first_byte
+    prove image == [record.first_byte] + as_read[1..]
     if crc.crc32(0, image) == record.checksum { return image }
   }
 
@@ -448,6 +456,16 @@ fn Journal.finish_change(self, sector: Size, image: [u8]) {
   claim if succeeds {
     last erase_sector(_, _, at) returned _ and at == @record_sector
   }
+
+  // Each step begins with the chip idle, and the first one to fail is the last.
+  claim before read_range(layout, _, _) { layout == @geometry and is_still_ready() }
+  claim before program_piece(layout, _, at, bytes) {
+    layout == @geometry and layout.is_in_one_page(at, bytes.size) and is_still_ready()
+  }
+
+  claim before erase_sector(layout, _, _) { layout == @geometry and is_still_ready() }
+  claim if succeeds { is_ready_for_step() } else { fails Fault(_) }
+  claim if fails Fault.not_stored(wrong) { was_read_back_wrong(wrong) }
 
   @store_sector(sector, image)
   erase_sector(@geometry, @polling, @record_sector)
@@ -579,6 +597,10 @@ spec fn is_in_unfinished_sector(layout: Geometry, address: Int, size: Int) -> Bo
     and records.size > 0
     and records[0].sector <= address
     and address + size <= records[0].sector + layout.sector_size
+}
+
+spec fn is_copy_for(saved: [u8], record: Record) -> Bool {
+  saved.size > 0 and crc.crc32(0, [record.first_byte] + saved[1..]) == record.checksum
 }
 
 spec fn is_described(image: [u8], records: [Record]) -> Bool {
