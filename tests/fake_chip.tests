@@ -181,3 +181,12 @@ test "an operation that a test cuts short has still used up its write-enable" {
   _ = Bus.program(0, [1])
   expect Bus.memory[0] == 0xff and Bus.misuses == [:no_write_enable]
 }
+
+test "an operation that a test starts uses up a write-enable only once time has passed in it" {
+  is_paused = each(true, false)
+  _ = Bus.write_enable()
+  Bus.busy_for = 1s
+  if is_paused { _ = Bus.pause(1ms) }
+  Bus.busy_for = 0s
+  expect Bus.status() == :ok(Status { is_busy: false, is_write_enabled: not is_paused })
+}
