@@ -1,6 +1,7 @@
 // The fake chip is strict, so each test here also fails if the driver misuses it.
 import sim
 import tasks
+import ./tests/flaws { Flaws, StuckBit }
 
 with flash
 
@@ -98,23 +99,12 @@ test "old data in the spare is ignored" {
   expect Bus.memory[..spare] == settings("4")
 }
 
-// Every bit of the spare is stuck at one.
-type WornSpare {}
-
-WornSpare is Bus {
-  fn program(self, address: Size, bytes: [u8]) -> Bus.program {
-    reply = Bus.program(address, bytes)
-    Bus.memory[spare..].fill(0xff)
-    reply
-  }
-
-  forward write_enable, erase, status, read, pause
-}
-
 test "a worn spare stops an update before it touches my sector" {
   var chip = new_driver()
   store_settings()
-  with Bus = WornSpare {} {
+  stuck_bits =
+    List.filled_by(8192, at => StuckBit { address: spare + at, mask: 0xff, is_one: true })
+  with Bus = Flaws { stuck_bits } {
     expect chip.update(7, "4") fails Fault.not_stored(address) and address >= spare
     expect chip.read(0, 8) == "volume=3".bytes
   }

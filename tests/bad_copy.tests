@@ -1,9 +1,8 @@
 // The spare's copy of an unfinished sector goes bad, which isn't the same as a worn spare.
 import flash { Bus, Fault, Flash, fake_geometry }
 import ./drawn_calls { Address, Call, Scene, small_spare }
-import ./settings_chip {
-  cut_the_change, fault_of, make_the_cut, new_driver, settings, spare, store_settings,
-}
+import ./flaws { Flaws, StuckBit, fault_of }
+import ./settings_chip { cut_the_change, make_the_cut, new_driver, settings, spare, store_settings }
 
 with flash
 
@@ -70,23 +69,10 @@ test "a bad copy changes no call's outcome, unless the sector's new bytes are no
   }
 }
 
-// The lowest bit of the copy's first byte is stuck at one.
-type WornCopy {}
-
-WornCopy is Bus {
-  fn program(self, address: Size, bytes: [u8]) -> Bus.program {
-    reply = Bus.program(address, bytes)
-    Bus.memory[spare + 4096] |= 1
-    reply
-  }
-
-  forward write_enable, erase, status, read, pause
-}
-
 test "a worn spare is reported as a wrong byte, and moving the spare cures it" {
   store_settings()
   var chip = new_driver(), moved = Flash.new(fake_geometry, spare: 49_152)
-  with Bus = WornCopy {} {
+  with Bus = Flaws { stuck_bits: [StuckBit { address: 61_440, is_one: true }] } {
     expect chip.update(7, "4") fails Fault.not_stored(61_440)
     expect chip.read(0, 8) == "volume=3".bytes
     moved.update(7, "4")

@@ -2,6 +2,7 @@
 import flash { Bus, FakeChip, Fault, Flash, Geometry, fake_geometry }
 import semaphore
 import tasks
+import ./flaws { fault_of }
 
 with flash
 
@@ -9,19 +10,14 @@ fn new_driver() -> Flash { Flash.new(fake_geometry, poll_interval: 20ms) }
 
 const record = List.filled_by(300, index => u8(index % 251))
 
-fn works(action: fn() fails Fault | flash.Refusal) -> Bool {
-  action() catch Fault(_) { return false }
-  true
-}
-
 // Tries the action under faults, either once or again straight after a fault, and returns whether
 // it worked. A late request would reach the chip after the second try's commands. A serial bus
 // keeps its order, and no driver could tell that from a lost request, so it's left out there.
 fn works_under_faults(action: fn() fails Fault | flash.Refusal) -> Bool {
   if each(false, true) {
-    simulate(except: [:late_request], () => works(action) or works(action))
+    simulate(except: [:late_request], () => fault_of(action) is none or fault_of(action) is none)
   } else {
-    simulate(() => works(action))
+    simulate(() => fault_of(action) is none)
   }
 }
 

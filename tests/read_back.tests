@@ -1,49 +1,8 @@
 // The chip resets or wears out, and its status shows nothing wrong.
 import flash { Bus, FakeChip, Fault, Flash, Geometry, Refusal, fake_geometry }
+import ./flaws { Flaws, StuckBit, fault_of, stick }
 
 with flash
-
-data StuckBit { address: Size, mask: u8 = 1, is_one: Bool }
-
-// Gives flaws to the strict fake chip that it wraps. `resets` says which programs and erases,
-// counted together from 1, have a reset just before them.
-type Flaws { resets: List<Int> = [], stuck_bits: List<StuckBit> = [], operations: Int = 0 }
-
-Flaws is Bus {
-  fn program(edit self, address: Size, bytes: [u8]) -> Bus.program {
-    reply = if @resets_now() { :done } else { Bus.program(address, bytes) }
-    stick(@stuck_bits)
-    reply
-  }
-
-  fn erase(edit self, address: Size) -> Bus.erase {
-    reply = if @resets_now() { :done } else { Bus.erase(address) }
-    stick(@stuck_bits)
-    reply
-  }
-
-  forward write_enable, status, read, pause
-}
-
-fn Flaws.resets_now(edit self) -> Bool {
-  @operations += 1
-  if not @resets.has(@operations) { return false }
-
-  // The end of an operation leaves the fake as a reset would: idle, with its latch clear.
-  Bus.busy_for = 1us
-  _ = Bus.pause(1us)
-  true
-}
-
-fn stick(bits: [StuckBit]) {
-  for bit in bits {
-    if bit.is_one {
-      Bus.memory[bit.address] |= bit.mask
-    } else {
-      Bus.memory[bit.address] &= ~bit.mask
-    }
-  }
-}
 
 // The calls so far in order, leaving out status reads and pauses.
 fn commands() -> List<Text> {
@@ -177,15 +136,10 @@ fn flaws_of(drawn: [Flaw], geometry: Geometry) -> Flaws {
   flaws
 }
 
-// Returns the address that the call says is wrong, or none if it succeeds.
-fn reported_by(call: fn() fails Fault | Refusal) -> Size? {
-  call() catch Fault.not_stored(address) { return address }
-  none
-}
-
-fn first_wrong(memory: [u8], address: Size, wanted: [u8]) -> Size? {
+// The fault that names the first wrong byte, if there is one.
+fn fault_due(memory: [u8], address: Size, wanted: [u8]) -> Fault? {
   for index, byte in wanted {
-    if memory[address + index] != byte { return address + index }
+    if memory[address + index] != byte { return :not_stored(address + index) }
   }
 
   none
@@ -208,9 +162,11 @@ test "a write succeeds just if the chip holds its bytes, and else names the firs
     stick(flaws.stuck_bits)
     for index in 0..bytes.size { bytes[index] &= Bus.memory[address + index] }
 
-    reported = with Bus = edit flaws { reported_by(() => chip.write(address, bytes)) }
-    expect reported == first_wrong(Bus.memory, address, bytes)
-    expect if reported is some(wrong) { Bus.program.calls.all(call => call.args.address <= wrong) }
+    reported = with Bus = edit flaws { fault_of(() => chip.write(address, bytes)) }
+    expect reported == fault_due(Bus.memory, address, bytes)
+    expect if reported is some(:not_stored(wrong)) {
+      Bus.program.calls.all(call => call.args.address <= wrong)
+    }
   }
 }
 
@@ -229,11 +185,13 @@ test "an erase succeeds just if its range is 0xff, and else names the first byte
   with Bus = FakeChip.new(geometry) {
     for (place, byte) in stored { Bus.memory[place % geometry.size] = byte }
     reported = with Bus = flaws_of(drawn_flaws, geometry) {
-      reported_by(() => chip.erase(address, size))
+      fault_of(() => chip.erase(address, size))
     }
 
-    expect reported == first_wrong(Bus.memory, address, List.filled(size, u8(0xff)))
-    expect if reported is some(wrong) { Bus.erase.calls.all(call => call.args.address <= wrong) }
+    expect reported == fault_due(Bus.memory, address, List.filled(size, u8(0xff)))
+    expect if reported is some(:not_stored(wrong)) {
+      Bus.erase.calls.all(call => call.args.address <= wrong)
+    }
   }
 }
 
@@ -259,14 +217,15 @@ test "an update on a flawed chip succeeds only if it's stored, and a mixture is 
     stick(flaws.stuck_bits)
     before = copy Bus.memory[..64]
     wanted = concat([before[..40], [new_byte], before[41..]])
-    reported = with Bus = edit flaws { reported_by(() => chip.update(40, [new_byte])) }
+    reported = with Bus = edit flaws { fault_of(() => chip.update(40, [new_byte])) }
     seen = chip.read(0, 64)
     expect seen == wanted or (reported is not none and seen == before)
 
     unrecovered = with Bus = edit flaws {
-      reported_by(() => { _ = chip.recover() })
+      fault_of(() => { _ = chip.recover() })
     }
 
+    expect [reported, unrecovered].all(fault => fault is none | some(:not_stored(_)))
     expect if reported is none or unrecovered is none { Bus.memory[..64] == seen }
     expect chip.read(0, 64) == seen
   }

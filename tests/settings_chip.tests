@@ -1,5 +1,5 @@
 // A chip that holds a few settings, and the change that many tests make to it.
-import flash { Bus, Fault, Flash, Progress, Refusal, fake_geometry }
+import flash { Bus, Fault, Flash, Progress, fake_geometry }
 
 with flash
 
@@ -30,9 +30,4 @@ pub fn cut_the_change(operation: Size, progress: Progress) {
   Bus.cut_power_during(operation, progress)
   expect chip.update(7, "4") fails Fault.bus_failed(_)
   Bus.restore_power()
-}
-
-pub fn fault_of(call: fn() fails Fault | Refusal) -> Fault? {
-  call() catch Fault(fault) { return fault }
-  none
 }

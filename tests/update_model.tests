@@ -1,5 +1,6 @@
 // Compares a driver that has a spare with a plain list of sectors, while the power is cut.
 import flash { Bus, FakeChip, Fault, Flash, Geometry, Refusal }
+import ./flaws { fault_of }
 
 with flash
 
@@ -176,16 +177,12 @@ fn Model.update(edit self, address: Size, bytes: [u8], cut: Cut?) {
 
   wanted[address..address + bytes.size].copy_from(bytes)
   plan(cut)
-  has_worked = with Bus = edit witness { works(() => chip.update(address, bytes)) }
-  expect has_worked == Bus.has_power
+  fault = with Bus = edit witness { fault_of(() => chip.update(address, bytes)) }
+  has_worked = fault is none
+  expect if Bus.has_power { has_worked } else { fault is some(:bus_failed(_)) }
   restore(cut, witness)
   @cells = if has_worked { wanted } else { @outcome_of_cut(wanted) }
   @unfinished = if has_worked { none } else { @rehearse_recovery().0 }
-}
-
-fn works(call: fn() fails Fault | Refusal) -> Bool {
-  call() catch Fault.bus_failed(_) { return false }
-  true
 }
 
 // Returns what recovering would leave. That has to be the new bytes up to some sector, and the old

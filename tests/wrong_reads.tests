@@ -1,9 +1,8 @@
 // One read comes back wrong from a sound chip, and the bus doesn't notice.
 import flash { Bus, Fault }
 import ./drawn_calls { Call, Changes, Scene, small_spare }
-import ./settings_chip {
-  cut_the_change, fault_of, make_the_cut, new_driver, settings, spare, store_settings,
-}
+import ./flaws { fault_of }
+import ./settings_chip { cut_the_change, make_the_cut, new_driver, settings, spare, store_settings }
 
 with flash
 
