@@ -1,23 +1,10 @@
 // The fake chip is strict, so each test here also fails if the driver misuses it.
 import sim
 import tasks
-import ./tests/flaws { Flaws, StuckBit }
+import ./tests/flaws { Flaws, StuckBit, cut_an_update }
+import ./tests/settings_chip { cut_the_change, new_driver, settings, spare, store_settings }
 
 with flash
-
-const spare = 57_344
-
-fn new_driver() -> Flash { Flash.new(fake_geometry, poll_interval: 20ms, spare: spare) }
-
-// All that's outside the spare, on a chip that holds two settings.
-fn settings(volume: Str) -> List<u8> {
-  var bytes = List.filled(spare, u8(0xff))
-  bytes[..8].copy_from("volume={volume}")
-  bytes[1000..1010].copy_from("serial=A17")
-  bytes
-}
-
-fn store_settings() { Bus.memory[..spare].copy_from(settings("3")) }
 
 fn programs_outside_spare() -> List<Size> {
   Bus.program.calls.map(call => call.args.address).filter(address => address < spare)
@@ -42,6 +29,17 @@ test "an update changes one setting, and keeps the other" {
   chip.update(7, "0")
   expect Bus.memory[..spare] == settings("0")
   expect erases_outside_spare() == [0] and programs_outside_spare() == [0, 768, 0]
+}
+
+test "an update stores the copy, the record and the sector, and then erases the record" {
+  var chip = new_driver()
+  store_settings()
+  chip.update(7, "4")
+  expect Bus.program.calls.map(call => call.args.address) == [61_440, 62_208, spare, 0, 768]
+  expect Bus.erase.calls.map(call => call.args.address) == [0, spare]
+  expect before Bus.erase(address) {
+    Bus.program.calls.size == if address == 0 { 3 } else { 5 }
+  }
 }
 
 test "an update goes through its sectors in order, and skips one that's already right" {
@@ -206,25 +204,23 @@ test "recovering doesn't undo a write to a sector that an earlier update changed
   var wanted = settings("4")
   wanted[2000] = 'x'
   after_each_cut(
-    (edit chip) => chip.update(4096, "y"),
+    (edit chip) => chip.update(8192, "y"),
     (edit chip) => {
       recover(edit chip)
-      expect Bus.memory[4096] is 0xff | 'y'
-      expect Bus.memory[..4096] == wanted[..4096] and Bus.memory[4097..spare] == wanted[4097..]
+      expect Bus.memory[8192] is 0xff | 'y'
+      expect Bus.memory[..8192] == wanted[..8192] and Bus.memory[8193..spare] == wanted[8193..]
     },
   )
 }
 
-// Leaves sector 0 a mixture. Two pages of the copy and the record are programmed before its erase.
-fn cut_the_change_in_its_erase() {
-  store_settings()
-  expect is_cut(4, :scatter(1), make_change)
+fn leave_sector_0_a_mixture() {
+  cut_the_change(:erase(0), :scatter(1))
   expect erases_outside_spare() == [0] and programs_outside_spare() == []
   expect Bus.memory[..8] != "volume=3".bytes and Bus.memory[..8].any(byte => byte != 0xff)
 }
 
 test "an unfinished sector can't be changed until it's recovered, and the others can" {
-  cut_the_change_in_its_erase()
+  leave_sector_0_a_mixture()
   var chip = new_driver()
   var write_enables = Bus.write_enable.calls.size
   expect chip.read(1000, 10) == "serial=A17".bytes
@@ -232,10 +228,10 @@ test "an unfinished sector can't be changed until it's recovered, and the others
   expect chip.erase(0, 4096) fails Refusal.needs_recovery(0)
   expect Bus.write_enable.calls.size == write_enables
 
-  chip.write(4096, "log")
+  chip.write(8192, "more")
   expect chip.recover() == 0
   var wanted = settings("4")
-  wanted[4096..4099].copy_from("log")
+  wanted[8192..8196].copy_from("more")
   expect Bus.memory[..spare] == wanted
 
   write_enables = Bus.write_enable.calls.size
@@ -244,9 +240,9 @@ test "an unfinished sector can't be changed until it's recovered, and the others
 }
 
 test "a write or an erase is refused if any byte of it is in the unfinished sector" {
-  var chip = new_driver()
+  var chip = new_driver(), other = new_driver()
   expect chip.read(8192, 1) succeeds  // What this driver saw mustn't be remembered.
-  expect is_cut(3, :nothing, (edit other) => other.update(8192, "y"))
+  cut_an_update(edit other, 8192, "y", :program(8192), :nothing)
   expect chip.read(8191, 2) == [0xff, 'y'] and chip.read(12_287, 2) == [0xff, 0xff]
   expect chip.read(0, 65_536) == concat([Bus.memory[..8192], "y", Bus.memory[8193..]])
   expect chip.write(each(8191, 12_287), [0, 0]) fails Refusal.needs_recovery(8192)
@@ -268,7 +264,7 @@ test "needs_recovery ranks after every refusal but needs_erase" {
   var chip = new_driver()
   Bus.memory[..spare].fill(0)
   Bus.memory[53_248..spare].fill(0xff)
-  expect is_cut(3, :nothing, (edit other) => other.update(53_248, "y"))
+  cut_an_update(edit chip, 53_248, "y", :program(53_248), :nothing)
   expect chip.read(53_248, 65_536) fails Refusal.off_the_chip
   expect chip.erase(53_248, 1) fails Refusal.not_whole_sectors
   expect chip.erase(53_248, 8192) fails Refusal.in_spare
@@ -277,7 +273,7 @@ test "needs_recovery ranks after every refusal but needs_erase" {
 }
 
 test "any update that isn't refused recovers first" {
-  cut_the_change_in_its_erase()
+  leave_sector_0_a_mixture()
   var chip = new_driver()
   before = copy Bus.memory
   expect chip.update(65_535, [1, 2]) fails Refusal.off_the_chip
@@ -290,7 +286,7 @@ test "any update that isn't refused recovers first" {
 }
 
 test "a copy that has gone bad isn't taken for the sector's new bytes" {
-  cut_the_change_in_its_erase()
+  leave_sector_0_a_mixture()
   Bus.memory[spare + 4096 + 1000] ^= 1
   before = copy Bus.memory
   var chip = new_driver()
@@ -313,10 +309,12 @@ test "a record is old data if it names no sector that could have been changed" {
 
 // An erase of zeros that's cut short may leave any bytes at all. Here it leaves the worst.
 test "old data that a cut erase turns into a record isn't believed" {
+  var chip = new_driver()
   store_settings()
   Bus.memory[spare..].fill(0)
-  expect is_cut(2, :nothing, make_change)
-  expect last Bus.erase(address) returned _ and address == spare
+  cut_an_update(edit chip, 7, "4", :erase(spare), :nothing)
+  expect Bus.erase.calls.map(call => call.args.address) == [spare + 4096, spare]
+  expect Bus.program never called
 
   first_byte: u8 = each(0, 0xff)
   checksum = crc.crc32(0, concat([[first_byte], Bus.memory[spare + 4097..]]))

@@ -2,11 +2,11 @@
 import flash { Bus, Fault, Flash, fake_geometry }
 import ./drawn_calls { Address, Call, Scene, small_spare }
 import ./flaws { Flaws, StuckBit, fault_of }
-import ./settings_chip { cut_the_change, make_the_cut, new_driver, settings, spare, store_settings }
+import ./settings_chip {
+  cut_the_change, make_the_cut, new_driver, settings, spare, spoil_the_copy, store_settings,
+}
 
 with flash
-
-fn spoil_the_copy() { Bus.memory[64_440] &= 0xfe }
 
 test "a bad copy is reported as that, with its sector's address" {
   make_the_cut()
@@ -20,8 +20,7 @@ test "a bad copy is reported as that, with its sector's address" {
 }
 
 test "a bad copy doesn't matter if its sector is already right" {
-  cut_the_change(7, :nothing)
-  expect last Bus.erase(address) returned _ and address == spare
+  cut_the_change(:erase(spare), :nothing)
   spoil_the_copy()
   var chip = new_driver()
   programs = Bus.program.calls.size

@@ -2,11 +2,11 @@
 import flash { Bus, FakeChip, Fault, Flash, Geometry, fake_geometry }
 import semaphore
 import tasks
-import ./flaws { fault_of }
+import ./flaws { cut_an_update, fault_of }
 
 with flash
 
-fn new_driver() -> Flash { Flash.new(fake_geometry, poll_interval: 20ms) }
+fn plain_driver() -> Flash { Flash.new(fake_geometry, poll_interval: 20ms) }
 
 const record = List.filled_by(300, index => u8(index % 251))
 
@@ -22,7 +22,7 @@ fn works_under_faults(action: fn() fails Fault | flash.Refusal) -> Bool {
 }
 
 test "a write that's cut off stores no wrong byte, and can be repeated" {
-  var chip = new_driver()
+  var chip = plain_driver()
   worked = works_under_faults(() => chip.write(250, record))
   expect if worked { Bus.memory[250..550] == record and not Bus.is_busy() }
   expect every index, byte in Bus.memory[250..550] { byte == record[index] or byte == 0xff }
@@ -33,7 +33,7 @@ test "a write that's cut off stores no wrong byte, and can be repeated" {
 }
 
 test "an erase that's cut off harms no other sector, and can be repeated" {
-  var chip = new_driver()
+  var chip = plain_driver()
   Bus.memory.fill(0)
   worked = works_under_faults(() => chip.erase(4096, 8192))
   expect if worked {
@@ -70,18 +70,16 @@ test "an update that's cut off leaves each sector old or new, and can be repeate
   expect Bus.memory[63..65] == "ab".bytes
 }
 
-// Leaves sector 0 erased and unfinished. Its new bytes are an "a" and then zeros.
-fn cut_an_update() {
+// The sector is left erased. Its new bytes are an "a" and then zeros.
+fn leave_sector_0_unfinished() {
   var chip = driver_with_spare()
-  Bus.cut_power_during(3, :everything)
-  expect chip.update(0, "a") fails Fault.bus_failed(_)
-  Bus.restore_power()
+  cut_an_update(edit chip, 0, "a", :erase(0), :everything)
   expect Bus.memory[..64].all(byte => byte == 0xff)
 }
 
 test "a read of an unfinished sector that's cut off gives no wrong byte, and changes nothing"
     with Bus = small_chip() {
-  cut_an_update()
+  leave_sector_0_unfinished()
   var chip = driver_with_spare()
   before = copy Bus.memory
   _ = works_under_faults(() => {
@@ -100,7 +98,7 @@ fn write_and_erase(edit chip: Flash) {
 }
 
 test "a failed transfer is reported with the bus's reason" {
-  var chip = new_driver()
+  var chip = plain_driver()
   match each(Operation.all) {
     :status => Bus.status.answer_next(:failed("unplugged"))
     :read => Bus.read.answer_next(:failed("unplugged"))
@@ -113,7 +111,7 @@ test "a failed transfer is reported with the bus's reason" {
 }
 
 test "a canceled transfer is reported as canceled" {
-  var chip = new_driver()
+  var chip = plain_driver()
   match each(Operation.all) {
     :status => Bus.status.answer_next(:canceled)
     :read => Bus.read.answer_next(:canceled)
@@ -126,7 +124,7 @@ test "a canceled transfer is reported as canceled" {
 }
 
 test "a transfer that times out is reported as timed out" {
-  var chip = new_driver()
+  var chip = plain_driver()
   match each(Operation.all) {
     :status => Bus.status.answer_next(:timed_out)
     :read => Bus.read.answer_next(:timed_out)
@@ -139,7 +137,7 @@ test "a transfer that times out is reported as timed out" {
 }
 
 test "a transfer that breaks is reported as a bad reply" {
-  var chip = new_driver()
+  var chip = plain_driver()
   match each(Operation.all) {
     :status => Bus.status.answer_next(:malformed)
     :read => Bus.read.answer_next(:malformed)
@@ -152,7 +150,7 @@ test "a transfer that breaks is reported as a bad reply" {
 }
 
 test "a write stops when its pause is cut short" {
-  var chip = new_driver()
+  var chip = plain_driver()
   Bus.pause.answer_next(:canceled)
   expect chip.write(250, record) fails Fault.canceled
   Bus.pause.answer_next(:timed_out)
@@ -166,7 +164,7 @@ shared port Turns = semaphore.Semaphore
 
 test "tasks that take turns can share a chip" with Turns = semaphore.Semaphore.new(1) {
   simulate(only: [:slow], () => tasks.each_index(3, task => semaphore.with_permit(Turns, () => {
-    var chip = new_driver()
+    var chip = plain_driver()
     chip.write(task * record.size, record)
   })))
 
@@ -185,7 +183,7 @@ test "tasks that take turns can share a sector and a spare"
 
 test "tasks that take turns read the same bytes before and after one of them recovers"
     with Turns = semaphore.Semaphore.new(1), Bus = small_chip() {
-  cut_an_update()
+  leave_sector_0_unfinished()
   simulate(only: [:slow], () => tasks.each_index(3, task => semaphore.with_permit(Turns, () => {
     var chip = driver_with_spare()
     if task == 1 { expect chip.recover() == 0 }

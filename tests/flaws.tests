@@ -1,5 +1,5 @@
 // Ways for the fake chip to go wrong, and what a call is then told.
-import flash { Bus, Fault, Refusal }
+import flash { Bus, Fault, Flash, Progress, Refusal }
 
 with flash
 
@@ -49,4 +49,39 @@ pub fn stick(bits: [StuckBit]) {
       Bus.memory[bit.address] &= ~bit.mask
     }
   }
+}
+
+// A program or an erase, by its address.
+pub type Operation = program(Size) | erase(Size)
+
+type PowerCut { during: Operation, progress: Progress }
+
+PowerCut is Bus {
+  fn program(self, address: Size, bytes: [u8]) -> Bus.program {
+    if @during == :program(address) { Bus.cut_power_during(1, @progress) }
+    Bus.program(address, bytes)
+  }
+
+  fn erase(self, address: Size) -> Bus.erase {
+    if @during == :erase(address) { Bus.cut_power_during(1, @progress) }
+    Bus.erase(address)
+  }
+
+  forward write_enable, status, read, pause
+}
+
+// Makes an update, cuts the power when it comes to that operation, and restores the power.
+pub fn cut_an_update(
+  edit chip: Flash,
+  address: Size,
+  bytes: [u8],
+  during: Operation,
+  progress: Progress,
+) {
+  with Bus = PowerCut { during, progress } {
+    expect chip.update(address, bytes) fails Fault.bus_failed(_)
+  }
+
+  expect not Bus.has_power
+  Bus.restore_power()
 }

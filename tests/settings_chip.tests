@@ -1,11 +1,13 @@
 // A chip that holds a few settings, and the change that many tests make to it.
-import flash { Bus, Fault, Flash, Progress, fake_geometry }
+import flash { Bus, Flash, Progress, fake_geometry }
+import ./flaws { Operation, cut_an_update }
 
 with flash
 
 pub const spare = 57_344
 
-pub fn new_driver() -> Flash { Flash.new(fake_geometry, poll_interval: 50ms, spare: spare) }
+// The interval is long so that the tests run quickly, but an erase still takes several pauses.
+pub fn new_driver() -> Flash { Flash.new(fake_geometry, poll_interval: 20ms, spare: spare) }
 
 // All that's outside the spare.
 pub fn settings(volume: Str) -> List<u8> {
@@ -18,16 +20,18 @@ pub fn settings(volume: Str) -> List<u8> {
 
 pub fn store_settings() { Bus.memory = settings("3") + List.filled(8192, u8(0xff)) }
 
-// Cuts the change once sector 0 is erased. Two pages of the copy and the record come before that.
+// Stores the settings, and cuts the power during one operation of an update to "volume=4".
+pub fn cut_the_change(during: Operation, progress: Progress) {
+  var chip = new_driver()
+  store_settings()
+  cut_an_update(edit chip, 7, "4", during, progress)
+}
+
+// Cuts the change once sector 0 is erased.
 pub fn make_the_cut() {
-  cut_the_change(4, :everything)
+  cut_the_change(:erase(0), :everything)
   expect Bus.memory[..4096].all(byte => byte == 0xff)
 }
 
-pub fn cut_the_change(operation: Size, progress: Progress) {
-  var chip = new_driver()
-  store_settings()
-  Bus.cut_power_during(operation, progress)
-  expect chip.update(7, "4") fails Fault.bus_failed(_)
-  Bus.restore_power()
-}
+// Clears a bit of the spare's copy, in a byte that holds no setting.
+pub fn spoil_the_copy() { Bus.memory[64_440] &= 0xfe }

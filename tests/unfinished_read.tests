@@ -1,30 +1,11 @@
 // Reading a chip that a power cut left with an unfinished sector, without recovering it.
-import flash { Bus, Fault, Flash, Progress, Refusal, fake_geometry }
+import flash { Bus, Fault, Flash, Refusal, fake_geometry }
+import ./settings_chip { cut_the_change, make_the_cut, new_driver, settings, spare }
 
 with flash
 
-const spare = 57_344
-
-fn new_driver() -> Flash { Flash.new(fake_geometry, poll_interval: 20ms, spare: spare) }
-
-// Two pages of the copy and the record are programmed first, and sector 0 has two pages to program.
-const its_erase = 4
-const its_last_program = 6
-
-fn cut_the_change(operation: Size, progress: Progress) {
-  Bus.memory[..8].copy_from("volume=3")
-  Bus.memory[1000..1010].copy_from("serial=A17")
-  Bus.memory[4096..4099].copy_from("log")
-
-  var chip = new_driver()
-  Bus.cut_power_during(operation, progress)
-  expect chip.update(7, "4") fails Fault.bus_failed(_)
-  expect last Bus.erase(address) returned _ and address == 0
-  Bus.restore_power()
-}
-
 test "a setting in the unfinished sector can be read, and the chip isn't changed" {
-  cut_the_change(its_erase, each(:nothing, :everything, :scatter(1)))
+  cut_the_change(:erase(0), each(:nothing, :everything, :scatter(1)))
   var chip = new_driver()
   before = copy Bus.memory
   write_enables = Bus.write_enable.calls.size
@@ -33,7 +14,7 @@ test "a setting in the unfinished sector can be read, and the chip isn't changed
 }
 
 test "a read may cover the unfinished sector's neighbors too, and leaves it unfinished" {
-  cut_the_change(its_erase, each(:nothing, :everything, :scatter(1)))
+  cut_the_change(:erase(0), each(:nothing, :everything, :scatter(1)))
   var chip = new_driver()
   expect chip.read(1000, 10) == "serial=A17".bytes
   expect chip.read(4094, 5) == concat([[0xff, 0xff], "log"])
@@ -59,7 +40,7 @@ WriteProtected is Bus {
 }
 
 test "a write-protected chip can't be recovered, but can be read" {
-  cut_the_change(its_erase, each(:nothing, :everything, :scatter(1)))
+  cut_the_change(:erase(0), each(:nothing, :everything, :scatter(1)))
   var chip = new_driver()
   with Bus = WriteProtected {} {
     expect chip.recover() fails Fault.ignored
@@ -68,8 +49,8 @@ test "a write-protected chip can't be recovered, but can be read" {
 }
 
 test "a sector that's already right stays unfinished when it's read" {
-  cut_the_change(its_last_program, :everything)
-  expect last Bus.program(address, _) returned _ and address == 768
+  cut_the_change(:program(768), :everything)
+  expect Bus.memory[..spare] == settings("4")
   var chip = new_driver()
   expect chip.read(0, 8) == "volume=4".bytes
   expect chip.read(7, 0) == []
@@ -82,7 +63,7 @@ fn reads_since(count: Size) -> List<(Size, Size)> {
 }
 
 test "a read of another sector doesn't fetch the copy" {
-  cut_the_change(its_erase, :everything)
+  make_the_cut()
   var chip = new_driver()
   reads = Bus.read.calls.size
   expect chip.read(4096, 3) == "log".bytes
@@ -91,7 +72,7 @@ test "a read of another sector doesn't fetch the copy" {
 }
 
 test "a driver without a spare reads just what the unfinished sector holds" {
-  cut_the_change(its_erase, :everything)
+  make_the_cut()
   var plain = Flash.new(fake_geometry)
   reads = Bus.read.calls.size
   expect plain.read(7, 1) == [0xff]

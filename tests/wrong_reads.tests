@@ -2,7 +2,9 @@
 import flash { Bus, Fault }
 import ./drawn_calls { Call, Changes, Scene, small_spare }
 import ./flaws { fault_of }
-import ./settings_chip { cut_the_change, make_the_cut, new_driver, settings, spare, store_settings }
+import ./settings_chip {
+  cut_the_change, make_the_cut, new_driver, settings, spare, spoil_the_copy, store_settings,
+}
 
 with flash
 
@@ -83,8 +85,8 @@ test "a missed read of the record doesn't let an update overwrite the copy" {
 }
 
 test "one wrong read doesn't make a sector that's right look lost, when its copy is bad" {
-  cut_the_change(7, :nothing)
-  Bus.memory[64_440] &= 0xfe
+  cut_the_change(:erase(spare), :nothing)
+  spoil_the_copy()
   var chip = new_driver()
   before = copy Bus.memory
   earlier_reads = Bus.read.calls.size
