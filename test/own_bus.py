@@ -194,8 +194,8 @@ interruptions = {
 class ReadmeBus(unittest.TestCase):
     @classmethod
     def setUpClass(cls):
-        cls.over_tcp = build("over_tcp")
-        cls.interrupted = build("interrupted")
+        cls.over_tcp = build("over_tcp", "report")
+        cls.interrupted = build("interrupted", "interruption", "report")
 
     def test_the_examples_pass_with_no_grants_for_the_package(self):
         run("stet", "test")
@@ -247,7 +247,9 @@ class ReadmeBus(unittest.TestCase):
                 with self.subTest(kind=kind, by=interruption):
                     chip = SilentChip(kind)
                     lines = chip.run(self.interrupted, "--by", interruption)
-                    self.assertEqual(lines, [fault, "the flash bus failed: connection lost"])
+                    self.assertEqual(lines, [
+                        f"=> {fault}", "=> the flash bus failed: connection lost",
+                    ])
                     self.assertEqual(chip.kinds_from(kind), [kind])
 
     def test_a_reply_that_is_too_long_is_a_bus_fault_and_nothing_more_is_sent(self):
@@ -285,7 +287,7 @@ class Deadlines(unittest.TestCase):
         run("stet", "test", "src/deadline.tests")
 
     def test_a_deadline_is_told_from_a_cancel_while_the_chip_is_answering(self):
-        long_read = build("long_read")
+        long_read = build("long_read", "interruption")
         for _ in range(10):
             for interruption, fault in interruptions.items():
                 self.assertEqual(LongChip().run(long_read, "--by", interruption), [fault])

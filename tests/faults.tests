@@ -90,63 +90,30 @@ test "a read of an unfinished sector that's cut off gives no wrong byte, and cha
   expect Bus.memory == before
 }
 
-type Operation = status | read | write_enable | program | erase
+type Transfer = status | read | write_enable | program | erase
 
 fn write_and_erase(edit chip: Flash) {
   chip.write(0, [1])
   chip.erase(0, 4096)
 }
 
-test "a failed transfer is reported with the bus's reason" {
+fn nth<Reply: Copy + Owned>(n: Size, replies: [Reply]) -> Reply { replies[n] }
+
+// Each transfer's reply has a type of its own, so one list of replies won't do for them all.
+test "a transfer that fails, is canceled, times out or breaks is reported as that" {
   var chip = plain_driver()
-  match each(Operation.all) {
-    :status => Bus.status.answer_next(:failed("unplugged"))
-    :read => Bus.read.answer_next(:failed("unplugged"))
-    :write_enable => Bus.write_enable.answer_next(:failed("unplugged"))
-    :program => Bus.program.answer_next(:failed("unplugged"))
-    :erase => Bus.erase.answer_next(:failed("unplugged"))
+  faults = [Fault.bus_failed("cut"), :canceled, :timed_out, :bad_reply]
+  n = each(0..faults.size)
+  match each(Transfer.all) {
+    :status => Bus.status.answer_next(nth(n, [:failed("cut"), :canceled, :timed_out, :malformed]))
+    :read => Bus.read.answer_next(nth(n, [:failed("cut"), :canceled, :timed_out, :malformed]))
+    :write_enable =>
+      Bus.write_enable.answer_next(nth(n, [:failed("cut"), :canceled, :timed_out, :malformed]))
+    :program => Bus.program.answer_next(nth(n, [:failed("cut"), :canceled, :timed_out, :malformed]))
+    :erase => Bus.erase.answer_next(nth(n, [:failed("cut"), :canceled, :timed_out, :malformed]))
   }
 
-  expect write_and_erase(edit chip) fails Fault.bus_failed("unplugged")
-}
-
-test "a canceled transfer is reported as canceled" {
-  var chip = plain_driver()
-  match each(Operation.all) {
-    :status => Bus.status.answer_next(:canceled)
-    :read => Bus.read.answer_next(:canceled)
-    :write_enable => Bus.write_enable.answer_next(:canceled)
-    :program => Bus.program.answer_next(:canceled)
-    :erase => Bus.erase.answer_next(:canceled)
-  }
-
-  expect write_and_erase(edit chip) fails Fault.canceled
-}
-
-test "a transfer that times out is reported as timed out" {
-  var chip = plain_driver()
-  match each(Operation.all) {
-    :status => Bus.status.answer_next(:timed_out)
-    :read => Bus.read.answer_next(:timed_out)
-    :write_enable => Bus.write_enable.answer_next(:timed_out)
-    :program => Bus.program.answer_next(:timed_out)
-    :erase => Bus.erase.answer_next(:timed_out)
-  }
-
-  expect write_and_erase(edit chip) fails Fault.timed_out
-}
-
-test "a transfer that breaks is reported as a bad reply" {
-  var chip = plain_driver()
-  match each(Operation.all) {
-    :status => Bus.status.answer_next(:malformed)
-    :read => Bus.read.answer_next(:malformed)
-    :write_enable => Bus.write_enable.answer_next(:malformed)
-    :program => Bus.program.answer_next(:malformed)
-    :erase => Bus.erase.answer_next(:malformed)
-  }
-
-  expect write_and_erase(edit chip) fails Fault.bad_reply
+  expect fault_of(() => write_and_erase(edit chip)) == faults[n]
 }
 
 test "a write stops when its pause is cut short" {

@@ -2,29 +2,15 @@
 // that ended. It then tries a read.
 import cli
 import net
-import settings
 import tasks
-import acme/flash { Bus, Fault, Flash, Geometry, Refusal }
+import acme/flash { Bus, Flash, Geometry }
+import ./interruption { Options }
 import ./programmer { Programmer }
-
-type Interruption = deadline | cancel
-
-data Options { programmer: settings.Peer, by: Interruption }
-
-Options is cli.Cli { by as "--by" }
+import ./report { report }
 
 fn write_and_erase(edit chip: Flash) {
   chip.write(0, [1])
   chip.erase(0, 4096)
-}
-
-fn report(call: fn() fails Fault | Refusal) {
-  call() catch e {
-    Console.print("{e}")
-    return
-  }
-
-  Console.print("done")
 }
 
 fn main() -> u8 {

@@ -1,17 +1,11 @@
 // Reads 16 MiB through the README's bus, is interrupted after 100ms, and prints how that ended.
 import cli
 import net
-import settings
 import tasks
 import acme/flash { Bus, Flash, Geometry }
 import ./deadline { with_deadline }
+import ./interruption { Options }
 import ./programmer { Programmer }
-
-type Interruption = deadline | cancel
-
-data Options { programmer: settings.Peer, by: Interruption }
-
-Options is cli.Cli { by as "--by" }
 
 fn read_all(limit: Duration) {
   var chip = Flash.new(Geometry { page_size: 256, sector_size: 4096, size: 16 << 20 })

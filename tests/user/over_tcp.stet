@@ -3,8 +3,9 @@
 import cli
 import net
 import settings
-import acme/flash { Bus, Fault, Flash, Geometry, Refusal }
+import acme/flash { Bus, Flash, Geometry }
 import ./programmer { Programmer }
+import ./report { report }
 
 data Options is cli.Cli { programmer: settings.Peer }
 
@@ -38,15 +39,6 @@ Traced is Bus {
   }
 
   forward pause
-}
-
-fn report(call: fn() fails Fault | Refusal) {
-  call() catch e {
-    Console.print("=> {e}")
-    return
-  }
-
-  Console.print("=> done")
 }
 
 fn main() -> u8 {
