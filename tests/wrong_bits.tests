@@ -1,7 +1,8 @@
 // A bit of the spare's record goes wrong while a sector is unfinished.
 import flash { Bus, Fault, Refusal }
 import ./drawn_calls { Call, Scene, small_spare }
-import ./settings_chip { make_the_cut, new_driver, settings, spare }
+import ./flaws { Flaws, StuckBit }
+import ./settings_chip { make_the_cut, new_driver, settings, spare, store_settings }
 
 with flash
 
@@ -18,6 +19,21 @@ test "a sector stays unfinished, whichever bit of its record is wrong" {
   expect chip.read(1000, 10) == "serial=A17".bytes
   expect chip.write(2000, "x") fails Refusal.needs_recovery(0)
   expect chip.recover() == 0
+  expect Bus.memory[..spare] == settings("4")
+}
+
+test "a stuck bit in the record fails an update, but leaves its sector unfinished" {
+  store_settings()
+  var chip = new_driver()
+  var worn = Flaws { stuck_bits: [StuckBit { address: spare, mask: 2, is_one: true }] }
+  with Bus = edit worn {
+    expect chip.update(7, "4") fails Fault.not_stored(spare)
+    expect chip.read(0, 8) == "volume=4".bytes
+    expect chip.write(2000, "x") fails Refusal.needs_recovery(0)
+  }
+
+  expect Bus.memory[..spare] == settings("3")
+  with Bus = edit worn { expect chip.recover() == 0 }
   expect Bus.memory[..spare] == settings("4")
 }
 

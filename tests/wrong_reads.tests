@@ -52,6 +52,19 @@ test "an update keeps my other settings, whichever of its reads is wrong" {
   }
 }
 
+test "a missed read of the serial number stops an update before it changes anything" {
+  store_settings()
+  var chip = new_driver()
+
+  // The record is read twice, and then come the three pages before the serial number's.
+  with Bus = OneWrongRead { reads_left: 2 + 3, garble: :all_ones } {
+    expect chip.update(7, "4") fails Fault.misread(1000)
+  }
+
+  expect Bus.read.calls.find_where(call => call.args.address == 768) == 2 + 3
+  expect Bus.write_enable never called
+}
+
 test "a missed read of the record doesn't let a write into the unfinished sector" {
   make_the_cut()
   var chip = new_driver()
