@@ -4,7 +4,7 @@ pub module
 
 must not panic
 
-part update
+part reading, journal, update
 
 import crc
 import ./geometry
@@ -527,37 +527,6 @@ fn Flash.touches_spare(self, address: Size, size: Size) -> Bool {
   spare = @spare else return false
   @geometry.touches(address, size, spare)
     or @geometry.touches(address, size, spare + @geometry.sector_size)
-}
-
-fn read_range(layout: Geometry, address: Size, size: Size) -> List<u8> {
-  require layout.holds(address, size)
-
-  // The range is read in order, a page at most at a time, and the result is what the chip answered.
-  claim before Bus.read(at, count) { is_next_read(layout, address, size, at, count) }
-  claim if succeeds { result.size == size }
-  claim if succeeds { bytes_read() == size }
-  claim if succeeds {
-    every Bus.read(at, count) returned reply {
-      reply is :ok(stored)
-        and address <= at
-        and at + count <= address + result.size
-        and stored == result[at - address..at - address + count]
-    }
-  }
-
-  // It only reads, and stops at its first fault.
-  claim never uses Bus except [Bus.read]
-  claim before Bus.read { bus_has_worked() }
-  claim bus_has_worked() or fails Fault(_)
-  claim if fails Fault(fault) { is_bus_fault(fault) }
-
-  var bytes = List<u8>()
-  while bytes.size < size {
-    at = address + bytes.size
-    bytes.append(read_piece(at, layout.piece_size(at, size - bytes.size)))
-  }
-
-  bytes
 }
 
 // The chip has to be idle, and is left so unless this fails.
