@@ -69,3 +69,14 @@ fn read_twice(layout: Geometry, address: Size, size: Size) -> List<u8> {
 
   second
 }
+
+spec fn bytes_read() -> Int { Bus.read.calls.sum(call => call.args.size) }
+
+// Reading `count` bytes at `at` carries on where the last read ended, and stays within one page,
+// the chip, and the `size` bytes that start at `address`.
+spec fn is_next_read(layout: Geometry, address: Int, size: Int, at: Int, count: Int) -> Bool {
+  at == address + bytes_read()
+    and at + count <= min(address + size, layout.size)
+    and count <= layout.page_size
+    and layout.is_in_one_page(at, count)
+}

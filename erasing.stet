@@ -1,0 +1,132 @@
+// Erases a range a sector at a time, and reads each sector back.
+
+part of flash
+
+// Does the work of an erase. The chip has to be idle.
+fn erase_range(layout: Geometry, polling: Polling, address: Size, size: Size) {
+  require layout.holds(address, size),
+    address % layout.sector_size == 0,
+    size % layout.sector_size == 0
+
+  // The sectors of the range are erased in order, and no others are.
+  claim before Bus.erase(at) {
+    at == address + Bus.erase.calls.size * layout.sector_size
+      and at % layout.sector_size == 0
+      and at + layout.sector_size <= address + size
+  }
+
+  claim if succeeds { Bus.erase.calls.size * layout.sector_size == size }
+  claim if succeeds {
+    every Bus.erase returned reply { reply is :done }
+  }
+
+  // The erase only goes on, or succeeds, once each sector so far has been read back as all 0xff.
+  claim before Bus.write_enable {
+    bytes_read() == Bus.erase.calls.size * layout.sector_size and has_read_only_erased()
+  }
+
+  claim if succeeds { bytes_read() == size and has_read_only_erased() }
+
+  // The range is read in order, a page at most at a time, and each sector only after its erase.
+  claim before Bus.read(at, count) {
+    is_next_read(layout, address, size, at, count)
+      and at + count <= address + Bus.erase.calls.size * layout.sector_size
+  }
+
+  // The first byte that isn't 0xff ends the reading, and is the one that's named.
+  claim before Bus.read { has_read_only_erased() }
+  claim if fails Fault.not_stored(wrong) {
+    last Bus.read(at, _) returned :ok(stored)
+      and at <= wrong < at + stored.size
+      and stored[wrong - at] != 0xff
+      and every index in 0..wrong - at { stored[index] == 0xff }
+  }
+
+  // It stops at its first fault, and reports that one.
+  claim before Bus.status {
+    bus_has_worked() and Bus.status.calls.size + 2 == status_reads_due()
+  }
+
+  claim before Bus.pause { bus_has_worked() and was_last_seen_busy() }
+  claim before Bus.read { bus_has_worked() }
+  claim bus_has_worked() or fails Fault(_)
+  claim if fails Fault(fault) { has_happened_after(1, fault) }
+
+  sector_size = layout.sector_size
+  var at = address
+  while at < address + size {
+    invariant at <= address + size and at % sector_size == 0
+    invariant at == address + Bus.erase.calls.size * sector_size
+
+    // The claims on reading back, and on which fault is reported, rest on these.
+    invariant bytes_read() == at - address and has_read_only_erased()
+    invariant has_settled() and (Bus.erase never called or erases_have_finished())
+
+    erase_sector(layout, polling, at)
+    at += sector_size
+  }
+}
+
+// The chip has to be idle, and is left so unless this fails.
+fn erase_sector(layout: Geometry, polling: Polling, sector: Size) {
+  require layout.holds(sector, layout.sector_size)
+
+  // There's one write-enable and one erase. Once that has finished, the sector is read in order.
+  claim never uses Bus.program
+  claim Bus.write_enable.calls.size <= 1 and Bus.erase.calls.size <= 1
+  claim before Bus.write_enable { Bus.status never called }
+  claim before Bus.erase(at) { at == sector and is_ready_for_operation() }
+  claim before Bus.read {
+    Bus.erase called and erases_have_finished() and has_settled()
+  }
+
+  claim before Bus.read(at, count) { is_next_read(layout, sector, layout.sector_size, at, count) }
+  claim if succeeds {
+    Bus.erase called and erases_have_finished() and has_settled()
+  }
+
+  claim if succeeds {
+    bytes_read() == layout.sector_size and has_read_only_erased()
+  }
+
+  claim before Bus.status {
+    bus_has_worked() and Bus.status.calls.size + 2 == status_reads_due()
+  }
+
+  claim before Bus.pause { bus_has_worked() and was_last_seen_busy() }
+  claim if fails Fault(fault) { has_happened_after(1, fault) }
+  claim if fails Fault.not_stored(wrong) {
+    last Bus.read(at, _) returned :ok(stored)
+      and at <= wrong < at + stored.size
+      and stored[wrong - at] != 0xff
+      and every index in 0..wrong - at { stored[index] == 0xff }
+  }
+
+  enable_writing(polling)
+  send_erase(sector)
+  wait_until_finished(polling)
+  check_erased(layout, sector)
+}
+
+fn check_erased(layout: Geometry, sector: Size) {
+  require layout.holds(sector, layout.sector_size)
+
+  var done = 0
+  while done < layout.sector_size {
+    // The claims of `erase` about its reads rest on this.
+    invariant done == bytes_read() and done <= layout.sector_size and has_read_only_erased()
+
+    size = layout.piece_size(sector + done, layout.sector_size - done)
+    if read_piece(sector + done, size).find_where(byte => byte != 0xff) is some(index) {
+      fail Fault.not_stored(sector + done + index)
+    }
+
+    done += size
+  }
+}
+
+spec fn has_read_only_erased() -> Bool {
+  every Bus.read returned reply {
+    reply is :ok(stored) and every byte in stored { byte == 0xff }
+  }
+}
