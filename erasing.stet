@@ -3,34 +3,34 @@
 part of flash
 
 // Does the work of an erase. The chip has to be idle.
-fn erase_range(layout: Geometry, polling: Polling, address: Size, size: Size) {
-  require layout.holds(address, size),
-    address % layout.sector_size == 0,
-    size % layout.sector_size == 0
+fn erase_range(geometry: Geometry, polling: Polling, address: Size, size: Size) {
+  require geometry.holds(address, size),
+    address % geometry.sector_size == 0,
+    size % geometry.sector_size == 0
 
   // The sectors of the range are erased in order, and no others are.
   claim before Bus.erase(at) {
-    at == address + Bus.erase.calls.size * layout.sector_size
-      and at % layout.sector_size == 0
-      and at + layout.sector_size <= address + size
+    at == address + Bus.erase.calls.size * geometry.sector_size
+      and at % geometry.sector_size == 0
+      and at + geometry.sector_size <= address + size
   }
 
-  claim if succeeds { Bus.erase.calls.size * layout.sector_size == size }
+  claim if succeeds { Bus.erase.calls.size * geometry.sector_size == size }
   claim if succeeds {
     every Bus.erase returned reply { reply is :done }
   }
 
   // The erase only goes on, or succeeds, once each sector so far has been read back as all 0xff.
   claim before Bus.write_enable {
-    bytes_read() == Bus.erase.calls.size * layout.sector_size and has_read_only_erased()
+    bytes_read() == Bus.erase.calls.size * geometry.sector_size and has_read_only_erased()
   }
 
   claim if succeeds { bytes_read() == size and has_read_only_erased() }
 
   // The range is read in order, a page at most at a time, and each sector only after its erase.
   claim before Bus.read(at, count) {
-    is_next_read(layout, address, size, at, count)
-      and at + count <= address + Bus.erase.calls.size * layout.sector_size
+    is_next_read(geometry, address, size, at, count)
+      and at + count <= address + Bus.erase.calls.size * geometry.sector_size
   }
 
   // The first byte that isn't 0xff ends the reading, and is the one that's named.
@@ -52,7 +52,7 @@ fn erase_range(layout: Geometry, polling: Polling, address: Size, size: Size) {
   claim bus_has_worked() or fails Fault(_)
   claim if fails Fault(fault) { has_happened_after(1, fault) }
 
-  sector_size = layout.sector_size
+  sector_size = geometry.sector_size
   var at = address
   while at < address + size {
     invariant at <= address + size and at % sector_size == 0
@@ -62,14 +62,14 @@ fn erase_range(layout: Geometry, polling: Polling, address: Size, size: Size) {
     invariant bytes_read() == at - address and has_read_only_erased()
     invariant has_settled() and (Bus.erase never called or erases_have_finished())
 
-    erase_sector(layout, polling, at)
+    erase_sector(geometry, polling, at)
     at += sector_size
   }
 }
 
 // The chip has to be idle, and is left so unless this fails.
-fn erase_sector(layout: Geometry, polling: Polling, sector: Size) {
-  require layout.holds(sector, layout.sector_size)
+fn erase_sector(geometry: Geometry, polling: Polling, sector: Size) {
+  require geometry.holds(sector, geometry.sector_size)
 
   // There's one write-enable and one erase. Once that has finished, the sector is read in order.
   claim never uses Bus.program
@@ -80,13 +80,16 @@ fn erase_sector(layout: Geometry, polling: Polling, sector: Size) {
     Bus.erase called and erases_have_finished() and has_settled()
   }
 
-  claim before Bus.read(at, count) { is_next_read(layout, sector, layout.sector_size, at, count) }
+  claim before Bus.read(at, count) {
+    is_next_read(geometry, sector, geometry.sector_size, at, count)
+  }
+
   claim if succeeds {
     Bus.erase called and erases_have_finished() and has_settled()
   }
 
   claim if succeeds {
-    bytes_read() == layout.sector_size and has_read_only_erased()
+    bytes_read() == geometry.sector_size and has_read_only_erased()
   }
 
   claim before Bus.status {
@@ -105,18 +108,18 @@ fn erase_sector(layout: Geometry, polling: Polling, sector: Size) {
   enable_writing(polling)
   send_erase(sector)
   wait_until_finished(polling)
-  check_erased(layout, sector)
+  check_erased(geometry, sector)
 }
 
-fn check_erased(layout: Geometry, sector: Size) {
-  require layout.holds(sector, layout.sector_size)
+fn check_erased(geometry: Geometry, sector: Size) {
+  require geometry.holds(sector, geometry.sector_size)
 
   var done = 0
-  while done < layout.sector_size {
+  while done < geometry.sector_size {
     // The claims of `erase` about its reads rest on this.
-    invariant done == bytes_read() and done <= layout.sector_size and has_read_only_erased()
+    invariant done == bytes_read() and done <= geometry.sector_size and has_read_only_erased()
 
-    size = layout.piece_size(sector + done, layout.sector_size - done)
+    size = geometry.piece_size(sector + done, geometry.sector_size - done)
     if read_piece(sector + done, size).find_where(byte => byte != 0xff) is some(index) {
       fail Fault.not_stored(sector + done + index)
     }

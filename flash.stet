@@ -143,11 +143,11 @@ pub fn Flash.read(edit self, address: Int, size: Int) -> List<u8> fails Fault | 
       or is_in_unfinished_sector(old @geometry, at, count)
   }
 
-  claim before read_range(layout, at, count) {
-    layout == old @geometry
+  claim before read_range(geometry, at, count) {
+    geometry == old @geometry
       and ((at == address and count == size)
         or (size > 0 and (old self).is_in_spare(at, count))
-        or (size > 0 and is_in_unfinished_sector(layout, at, count)))
+        or (size > 0 and is_in_unfinished_sector(geometry, at, count)))
   }
 
   // Without a spare, it returns what it found there. With one, `read_as_recovered` does the work.
@@ -230,10 +230,10 @@ pub fn Flash.write(edit self, address: Int, bytes: [u8]) fails Fault | Refusal u
     identical(chip, old self) and at == address and count == bytes.size
   }
 
-  claim before write_range(layout, _, at, wanted) {
+  claim before write_range(geometry, _, at, wanted) {
     Flash.check_finished returned _
       and write_range never called
-      and layout == old @geometry
+      and geometry == old @geometry
       and at == address
       and wanted == bytes
   }
@@ -310,10 +310,10 @@ pub fn Flash.erase(edit self, address: Int, size: Int) fails Fault | Refusal use
     identical(chip, old self) and at == address and count == size
   }
 
-  claim before erase_range(layout, _, at, count) {
+  claim before erase_range(geometry, _, at, count) {
     Flash.check_finished returned _
       and erase_range never called
-      and layout == old @geometry
+      and geometry == old @geometry
       and at == address
       and count == size
   }

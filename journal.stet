@@ -117,7 +117,7 @@ fn Journal.find_unfinished(self) -> List<Record> {
 
   // It only reads the spare, and stops at its first fault.
   claim never uses Bus except [read_twice]
-  claim before read_range(layout, at, size) { layout == @geometry and @is_in_spare(at, size) }
+  claim before read_range(geometry, at, size) { geometry == @geometry and @is_in_spare(at, size) }
   claim before Bus.read(at, size) {
     @is_in_spare(at, size) and @geometry.is_in_one_page(at, size)
   }
@@ -180,8 +180,8 @@ fn Journal.read_new_bytes(self, records: [Record]) -> List<u8> {
   }
 
   // It only reads those two sectors, and stops at its first fault.
-  claim before read_range(layout, at, size) {
-    layout == @geometry
+  claim before read_range(geometry, at, size) {
+    geometry == @geometry
       and size == @geometry.sector_size
       and (at == @copy_sector() or at == records[0].sector)
   }
@@ -237,11 +237,11 @@ spec fn is_bad_spare(fault: Fault) -> Bool {
       and Journal.read_new_bytes failed Fault.bad_record(one, other))
 }
 
-spec fn is_in_unfinished_sector(layout: Geometry, address: Int, size: Int) -> Bool {
+spec fn is_in_unfinished_sector(geometry: Geometry, address: Int, size: Int) -> Bool {
   last Journal.find_unfinished returned records
     and records.size > 0
     and records[0].sector <= address
-    and address + size <= records[0].sector + layout.sector_size
+    and address + size <= records[0].sector + geometry.sector_size
 }
 
 spec fn is_copy_for(saved: [u8], record: Record) -> Bool {

@@ -2,11 +2,11 @@
 
 part of flash
 
-fn read_range(layout: Geometry, address: Size, size: Size) -> List<u8> {
-  require layout.holds(address, size)
+fn read_range(geometry: Geometry, address: Size, size: Size) -> List<u8> {
+  require geometry.holds(address, size)
 
   // The range is read in order, a page at most at a time, and the result is what the chip answered.
-  claim before Bus.read(at, count) { is_next_read(layout, address, size, at, count) }
+  claim before Bus.read(at, count) { is_next_read(geometry, address, size, at, count) }
   claim if succeeds { result.size == size }
   claim if succeeds { bytes_read() == size }
   claim if succeeds {
@@ -27,7 +27,7 @@ fn read_range(layout: Geometry, address: Size, size: Size) -> List<u8> {
   var bytes = List<u8>()
   while bytes.size < size {
     at = address + bytes.size
-    bytes.append(read_piece(at, layout.piece_size(at, size - bytes.size)))
+    bytes.append(read_piece(at, geometry.piece_size(at, size - bytes.size)))
   }
 
   bytes
@@ -35,8 +35,8 @@ fn read_range(layout: Geometry, address: Size, size: Size) -> List<u8> {
 
 // Returns what the range holds, if two reads agree on that. A bus can't always tell that an answer
 // is wrong, and acting on one could lose a sector.
-fn read_twice(layout: Geometry, address: Size, size: Size) -> List<u8> {
-  require layout.holds(address, size)
+fn read_twice(geometry: Geometry, address: Size, size: Size) -> List<u8> {
+  require geometry.holds(address, size)
 
   claim never uses Bus except [read_range]
   claim before read_range(_, at, count) { at == address and count == size }
@@ -54,15 +54,15 @@ fn read_twice(layout: Geometry, address: Size, size: Size) -> List<u8> {
 
   // It stays in the range, and stops at its first fault.
   claim before Bus.read(at, count) {
-    address <= at and at + count <= address + size and layout.is_in_one_page(at, count)
+    address <= at and at + count <= address + size and geometry.is_in_one_page(at, count)
   }
 
   claim before Bus.read { bus_has_worked() }
   claim bus_has_worked() or fails Fault(_)
   claim if fails Fault(fault) { fault is :misread(_) or is_bus_fault(fault) }
 
-  first = read_range(layout, address, size)
-  second = read_range(layout, address, size)
+  first = read_range(geometry, address, size)
+  second = read_range(geometry, address, size)
   for index, byte in second {
     if first[index] != byte { fail Fault.misread(address + index) }
   }
@@ -74,9 +74,9 @@ spec fn bytes_read() -> Int { Bus.read.calls.sum(call => call.args.size) }
 
 // Reading `count` bytes at `at` carries on where the last read ended, and stays within one page,
 // the chip, and the `size` bytes that start at `address`.
-spec fn is_next_read(layout: Geometry, address: Int, size: Int, at: Int, count: Int) -> Bool {
+spec fn is_next_read(geometry: Geometry, address: Int, size: Int, at: Int, count: Int) -> Bool {
   at == address + bytes_read()
-    and at + count <= min(address + size, layout.size)
-    and count <= layout.page_size
-    and layout.is_in_one_page(at, count)
+    and at + count <= min(address + size, geometry.size)
+    and count <= geometry.page_size
+    and geometry.is_in_one_page(at, count)
 }

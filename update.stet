@@ -49,12 +49,12 @@ pub fn Flash.update(edit self, address: Int, bytes: [u8]) fails Fault | Refusal 
   // It works only by these steps, each of which begins and ends with the chip idle. The first one
   // to fail is the last.
   claim never uses Bus except [wait_until_idle, read_range, program_piece, erase_sector]
-  claim before read_range(layout, _, _) { layout == old @geometry and is_ready_for_step() }
-  claim before program_piece(layout, _, at, piece) {
-    layout.is_in_one_page(at, piece.size) and layout == old @geometry and is_ready_for_step()
+  claim before read_range(geometry, _, _) { geometry == old @geometry and is_ready_for_step() }
+  claim before program_piece(geometry, _, at, piece) {
+    geometry.is_in_one_page(at, piece.size) and geometry == old @geometry and is_ready_for_step()
   }
 
-  claim before erase_sector(layout, _, _) { layout == old @geometry and is_ready_for_step() }
+  claim before erase_sector(geometry, _, _) { geometry == old @geometry and is_ready_for_step() }
   claim no_step_has_failed() or fails Fault(_)
   claim if fails Fault.not_stored(wrong) { was_read_back_wrong(wrong) }
 
@@ -113,12 +113,12 @@ pub fn Flash.recover(edit self) -> Size? fails Fault uses Bus {
   // It works only by these steps, each of which begins and ends with the chip idle. The first one
   // to fail is the last.
   claim never uses Bus except [wait_until_idle, read_range, program_piece, erase_sector]
-  claim before read_range(layout, _, _) { layout == old @geometry and is_ready_for_step() }
-  claim before program_piece(layout, _, at, piece) {
-    layout.is_in_one_page(at, piece.size) and layout == old @geometry and is_ready_for_step()
+  claim before read_range(geometry, _, _) { geometry == old @geometry and is_ready_for_step() }
+  claim before program_piece(geometry, _, at, piece) {
+    geometry.is_in_one_page(at, piece.size) and geometry == old @geometry and is_ready_for_step()
   }
 
-  claim before erase_sector(layout, _, _) { layout == old @geometry and is_ready_for_step() }
+  claim before erase_sector(geometry, _, _) { geometry == old @geometry and is_ready_for_step() }
   claim no_step_has_failed() or fails Fault(_)
   claim if fails Fault.not_stored(wrong) { was_read_back_wrong(wrong) }
 
@@ -169,12 +169,12 @@ fn Journal.update_sector(self, address: Size, piece: [u8]) {
   }
 
   // Each step begins with the chip idle, and the first one to fail is the last.
-  claim before read_range(layout, _, _) { layout == @geometry and is_still_ready() }
-  claim before program_piece(layout, _, at, bytes) {
-    layout == @geometry and layout.is_in_one_page(at, bytes.size) and is_still_ready()
+  claim before read_range(geometry, _, _) { geometry == @geometry and is_still_ready() }
+  claim before program_piece(geometry, _, at, bytes) {
+    geometry == @geometry and geometry.is_in_one_page(at, bytes.size) and is_still_ready()
   }
 
-  claim before erase_sector(layout, _, _) { layout == @geometry and is_still_ready() }
+  claim before erase_sector(geometry, _, _) { geometry == @geometry and is_still_ready() }
   claim if succeeds { is_still_ready() } else { fails Fault(_) }
   claim if fails Fault.not_stored(wrong) { was_read_back_wrong(wrong) }
 
@@ -240,12 +240,12 @@ fn Journal.finish_change(self, sector: Size, image: [u8]) {
   }
 
   // Each step begins with the chip idle, and the first one to fail is the last.
-  claim before read_range(layout, _, _) { layout == @geometry and is_still_ready() }
-  claim before program_piece(layout, _, at, bytes) {
-    layout == @geometry and layout.is_in_one_page(at, bytes.size) and is_still_ready()
+  claim before read_range(geometry, _, _) { geometry == @geometry and is_still_ready() }
+  claim before program_piece(geometry, _, at, bytes) {
+    geometry == @geometry and geometry.is_in_one_page(at, bytes.size) and is_still_ready()
   }
 
-  claim before erase_sector(layout, _, _) { layout == @geometry and is_still_ready() }
+  claim before erase_sector(geometry, _, _) { geometry == @geometry and is_still_ready() }
   claim if succeeds { is_ready_for_step() } else { fails Fault(_) }
   claim if fails Fault.not_stored(wrong) { was_read_back_wrong(wrong) }
 
@@ -292,12 +292,12 @@ fn Journal.store_sector(self, sector: Size, image: [u8]) {
   }
 
   // Each step begins with the chip idle, and the first one to fail is the last.
-  claim before read_range(layout, _, _) { layout == @geometry and is_still_ready() }
-  claim before program_piece(layout, _, at, bytes) {
-    layout == @geometry and layout.is_in_one_page(at, bytes.size) and is_still_ready()
+  claim before read_range(geometry, _, _) { geometry == @geometry and is_still_ready() }
+  claim before program_piece(geometry, _, at, bytes) {
+    geometry == @geometry and geometry.is_in_one_page(at, bytes.size) and is_still_ready()
   }
 
-  claim before erase_sector(layout, _, _) { layout == @geometry and is_still_ready() }
+  claim before erase_sector(geometry, _, _) { geometry == @geometry and is_still_ready() }
   claim if succeeds { is_still_ready() } else { fails Fault(_) }
   claim if fails Fault.not_stored(wrong) { was_read_back_wrong(wrong) }
 

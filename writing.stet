@@ -3,11 +3,11 @@
 part of flash
 
 // Does the work of a write. The chip has to be idle.
-fn write_range(layout: Geometry, polling: Polling, address: Size, bytes: [u8]) {
-  require layout.holds(address, bytes.size)
+fn write_range(geometry: Geometry, polling: Polling, address: Size, bytes: [u8]) {
+  require geometry.holds(address, bytes.size)
 
   // Each piece is in one page, starts where the one before ended, and has the bytes for that place.
-  claim before Bus.program(at, piece) { layout.is_in_one_page(at, piece.size) }
+  claim before Bus.program(at, piece) { geometry.is_in_one_page(at, piece.size) }
   claim before Bus.program(at, piece) {
     at == address + programmed_size()
       and at + piece.size <= address + bytes.size
@@ -26,7 +26,7 @@ fn write_range(layout: Geometry, polling: Polling, address: Size, bytes: [u8]) {
   // The range is read once in order, and from then on each piece is read once, after its program.
   claim before Bus.read(at, count) {
     if Bus.program never called {
-      is_next_read(layout, address, bytes.size, at, count)
+      is_next_read(geometry, address, bytes.size, at, count)
     } else {
       was_last_programmed(at, count) and bytes_read() + count == bytes.size + programmed_size()
     }
@@ -88,7 +88,7 @@ fn write_range(layout: Geometry, polling: Polling, address: Size, bytes: [u8]) {
   claim if fails Fault(fault) { has_happened_after(1, fault) }
 
   // The whole range is checked before any of it is programmed, so that a refusal changes nothing.
-  check_programmable(layout, address, bytes)
+  check_programmable(geometry, address, bytes)
 
   var done = 0
   while done < bytes.size {
@@ -96,15 +96,15 @@ fn write_range(layout: Geometry, polling: Polling, address: Size, bytes: [u8]) {
     invariant done == programmed_size() and bytes_read() == bytes.size + done
     invariant has_settled() and Bus.program.calls.flat_map(call => call.args.bytes) == bytes[..done]
 
-    size = layout.piece_size(address + done, bytes.size - done)
-    program_piece(layout, polling, address + done, bytes[done..done + size])
+    size = geometry.piece_size(address + done, bytes.size - done)
+    program_piece(geometry, polling, address + done, bytes[done..done + size])
     done += size
   }
 }
 
 // The chip has to be idle, and is left so unless this fails.
-fn program_piece(layout: Geometry, polling: Polling, address: Size, piece: [u8]) {
-  require layout.holds(address, piece.size)
+fn program_piece(geometry: Geometry, polling: Polling, address: Size, piece: [u8]) {
+  require geometry.holds(address, piece.size)
 
   // There's one write-enable, one program, and one read once that has finished.
   claim never uses Bus.erase
@@ -150,11 +150,11 @@ fn program_piece(layout: Geometry, polling: Polling, address: Size, piece: [u8])
   enable_writing(polling)
   send_program(address, piece)
   wait_until_finished(polling)
-  check_programmed(layout, address, piece)
+  check_programmed(geometry, address, piece)
 }
 
-fn check_programmable(layout: Geometry, address: Size, bytes: [u8]) {
-  require layout.holds(address, bytes.size)
+fn check_programmable(geometry: Geometry, address: Size, bytes: [u8]) {
+  require geometry.holds(address, bytes.size)
 
   var done = 0
   while done < bytes.size {
@@ -168,7 +168,7 @@ fn check_programmable(layout: Geometry, address: Size, bytes: [u8]) {
         and can_become(stored, bytes[at - address..at - address + size])
     }
 
-    size = layout.piece_size(address + done, bytes.size - done)
+    size = geometry.piece_size(address + done, bytes.size - done)
     stored = read_piece(address + done, size)
     if find_conflict(stored, bytes[done..done + size]) is some(index) {
       fail Refusal.needs_erase(address + done + index)
@@ -193,8 +193,8 @@ fn find_conflict(stored: [u8], wanted: [u8]) -> Size? {
 }
 
 // The status can't show that the work was done. It's the same after a reset, or with a worn cell.
-fn check_programmed(layout: Geometry, address: Size, piece: [u8]) {
-  require layout.holds(address, piece.size)
+fn check_programmed(geometry: Geometry, address: Size, piece: [u8]) {
+  require geometry.holds(address, piece.size)
 
   stored = read_piece(address, piece.size)
   for index, byte in piece {

@@ -4,7 +4,7 @@ import flash { Bus, Flash, Geometry, Refusal, Status }
 import tasks
 
 // The pages are tiny, so that a short line has to be split.
-const layout = Geometry { page_size: 16, sector_size: 64, size: 256 }
+const geometry = Geometry { page_size: 16, sector_size: 64, size: 256 }
 
 const no_such_address = "no such address"
 
@@ -27,9 +27,9 @@ PrintingBus is Bus {
   }
 
   fn erase(edit self, address: Size) -> Bus.erase {
-    if address + layout.sector_size > @memory.size { return :failed(no_such_address) }
+    if address + geometry.sector_size > @memory.size { return :failed(no_such_address) }
     Console.print("  erase the sector at {address}")
-    @memory[address..address + layout.sector_size].fill(0xff)
+    @memory[address..address + geometry.sector_size].fill(0xff)
     @is_write_enabled = false
     :done
   }
@@ -80,6 +80,6 @@ fn run_logger(edit chip: Flash) {
 }
 
 fn main() {
-  var chip = Flash.new(layout)
-  with Bus = PrintingBus { memory: List.filled(layout.size, u8(0xff)) } { run_logger(edit chip) }
+  var chip = Flash.new(geometry)
+  with Bus = PrintingBus { memory: List.filled(geometry.size, u8(0xff)) } { run_logger(edit chip) }
 }

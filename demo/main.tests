@@ -32,9 +32,9 @@ test "the logger doesn't misuse the chip" with flash, Console = FakeStdout.new()
   expect Bus.memory[..9] == concat(["new day;", [0xff]])
 }
 
-test "the logger runs on a fake of its own layout"
-    with flash, Bus = flash.FakeChip.new(layout), Console = FakeStdout.new() {
-  var chip = Flash.new(layout)
+test "the logger runs on a fake of its own geometry"
+    with flash, Bus = flash.FakeChip.new(geometry), Console = FakeStdout.new() {
+  var chip = Flash.new(geometry)
   run_logger(edit chip)
-  expect Bus.memory == concat(["new day;", List.filled(layout.size - 8, u8(0xff))])
+  expect Bus.memory == concat(["new day;", List.filled(geometry.size - 8, u8(0xff))])
 }

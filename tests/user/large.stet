@@ -1,12 +1,12 @@
 // Updates every byte outside the spare of a 16 MiB chip in memory, in one call. Then it reads all
 // of the chip in one call, while a sector is unfinished.
 import acme/flash { Bus, Fault, Flash }
-import ./memory_bus { MemoryBus, layout, spare }
+import ./memory_bus { MemoryBus, geometry, spare }
 
 // The power is lost once the sector in the middle of the chip has been erased.
 type CutInTheMiddle {}
 
-const middle = layout.size / 2
+const middle = geometry.size / 2
 
 CutInTheMiddle is Bus {
   fn erase(self, address: Size) -> Bus.erase {
@@ -18,7 +18,7 @@ CutInTheMiddle is Bus {
 }
 
 fn main() {
-  var chip = Flash.new(layout, spare: spare)
+  var chip = Flash.new(geometry, spare: spare)
   var bus = MemoryBus.new()
   bytes = List.filled_by(spare, index => u8(index % 251))
   with Bus = edit bus { chip.update(0, bytes) }
@@ -35,10 +35,10 @@ fn main() {
       chip.update(middle, [0xff]) catch Fault.bus_failed(_) {}
     }
 
-    chip.read(0, layout.size)
+    chip.read(0, geometry.size)
   }
 
-  is_erased = bus.memory[middle..middle + layout.sector_size].all(byte => byte == 0xff)
+  is_erased = bus.memory[middle..middle + geometry.sector_size].all(byte => byte == 0xff)
   is_new = dump == concat([bytes[..middle], [0xff], bytes[middle + 1..], bus.memory[spare..]])
   Console.print("left erased: {is_erased}, read as new: {is_new}")
 }

@@ -1,14 +1,14 @@
 // A 16 MiB chip in memory, whose bus never waits.
 import acme/flash { Bus, Geometry, Status }
 
-pub const layout = Geometry { page_size: 256, sector_size: 4096, size: 16 << 20 }
-pub const spare = layout.size - 2 * layout.sector_size
+pub const geometry = Geometry { page_size: 256, sector_size: 4096, size: 16 << 20 }
+pub const spare = geometry.size - 2 * geometry.sector_size
 
 pub data MemoryBus { memory: List<u8>, erases: List<Int>, is_write_enabled: Bool = false }
 
 // The chip holds zeros, apart from an erased spare.
 pub fn MemoryBus.new() -> MemoryBus {
-  var bus = MemoryBus { memory: List.filled(layout.size, u8(0)), erases: List.filled(4096, 0) }
+  var bus = MemoryBus { memory: List.filled(geometry.size, u8(0)), erases: List.filled(4096, 0) }
   bus.memory[spare..].fill(0xff)
   bus
 }
@@ -26,8 +26,8 @@ pub MemoryBus is Bus {
   }
 
   fn erase(edit self, address: Size) -> Bus.erase {
-    @memory[address..address + layout.sector_size].fill(0xff)
-    @erases[address / layout.sector_size] += 1
+    @memory[address..address + geometry.sector_size].fill(0xff)
+    @erases[address / geometry.sector_size] += 1
     @is_write_enabled = false
     :done
   }

@@ -1,7 +1,7 @@
 // A chip that's simulated in an ordinary program, by a bus that keeps count in its own state.
 import acme/flash { Bus, Flash, Geometry, Status }
 
-const layout = Geometry { page_size: 256, sector_size: 4096, size: 65_536 }
+const geometry = Geometry { page_size: 256, sector_size: 4096, size: 65_536 }
 
 // The chip stays erased, and is busy for two status reads after each erase.
 type CountingBus {
@@ -47,7 +47,7 @@ CountingBus is Bus {
 }
 
 fn main() {
-  var chip = Flash.new(layout)
+  var chip = Flash.new(geometry)
 
   var reading = CountingBus {}
   with Bus = edit reading { _ = chip.read(250, 300) }
