@@ -139,14 +139,14 @@ pub fn Flash.read(edit self, address: Int, size: Int) -> List<u8> fails Fault | 
   claim never uses Bus.read except [read_range]
   claim before Bus.read(at, count) {
     (address <= at and at + count <= address + size)
-      or (old self).is_in_spare(at, count)
+      or is_in_spare(old @geometry, old @spare, at, count)
       or is_in_unfinished_sector(old @geometry, at, count)
   }
 
   claim before read_range(geometry, at, count) {
     geometry == old @geometry
       and ((at == address and count == size)
-        or (size > 0 and (old self).is_in_spare(at, count))
+        or (size > 0 and is_in_spare(old @geometry, old @spare, at, count))
         or (size > 0 and is_in_unfinished_sector(geometry, at, count)))
   }
 
@@ -162,7 +162,7 @@ pub fn Flash.read(edit self, address: Int, size: Int) -> List<u8> fails Fault | 
   claim if succeeds and old @spare is not none {
     last Journal.read_as_recovered(journal, at, count) returned bytes
       and journal.geometry == old @geometry
-      and journal.record_sector == old @spare
+      and journal.spare == old @spare
       and at == address
       and count == size
       and bytes == result
@@ -374,8 +374,4 @@ spec fn Flash.overlaps_spare(self, address: Int, size: Int) -> Bool {
     and size > 0
     and start < address + size
     and address < start + 2 * @geometry.sector_size
-}
-
-spec fn Flash.is_in_spare(self, address: Int, size: Int) -> Bool {
-  @spare is some(start) and start <= address and address + size <= start + 2 * @geometry.sector_size
 }

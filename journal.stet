@@ -5,14 +5,15 @@
 
 part of flash
 
-// A driver's spare, with all that it takes to use it.
-type Journal { geometry: Geometry, polling: Polling, record_sector: Size }
-  where geometry.can_spare(record_sector)
+// The settings of a driver that's known to have a spare.
+type Journal { geometry: Geometry, spare: Size, polling: Polling } where geometry.can_spare(spare)
 
-fn Journal.copy_sector(self) -> Size { @record_sector + @geometry.sector_size }
+fn Journal.record_sector(self) -> Size { @spare }
+
+fn Journal.copy_sector(self) -> Size { @spare + @geometry.sector_size }
 
 fn Flash.journal(self) -> Journal? {
-  Journal { geometry: @geometry, polling: @polling, record_sector: try @spare }
+  Journal { geometry: @geometry, spare: try @spare, polling: @polling }
 }
 
 // Returns the range as a recovery would leave it. The unfinished sector may hold a mixture, so its
@@ -75,11 +76,11 @@ fn Flash.check_finished(self, address: Size, size: Size) {
   // It only reads the spare, so a driver without one sends nothing here.
   claim never uses Bus except [read_twice]
   claim before Bus.read(at, count) {
-    size > 0 and @is_in_spare(at, count) and @geometry.is_in_one_page(at, count)
+    size > 0 and is_in_spare(@geometry, @spare, at, count) and @geometry.is_in_one_page(at, count)
   }
 
   claim if succeeds and size > 0 and @spare is not none { Journal.find_unfinished returned _ }
-  claim before Journal.find_unfinished(journal) { journal.record_sector == @spare }
+  claim before Journal.find_unfinished(journal) { journal.spare == @spare }
   claim if succeeds {
     every Journal.find_unfinished returned found {
       every record in found { not @geometry.touches(address, size, record.sector) }
@@ -117,9 +118,12 @@ fn Journal.find_unfinished(self) -> List<Record> {
 
   // It only reads the spare, and stops at its first fault.
   claim never uses Bus except [read_twice]
-  claim before read_range(geometry, at, size) { geometry == @geometry and @is_in_spare(at, size) }
+  claim before read_range(geometry, at, size) {
+    geometry == @geometry and is_in_spare(@geometry, @spare, at, size)
+  }
+
   claim before Bus.read(at, size) {
-    @is_in_spare(at, size) and @geometry.is_in_one_page(at, size)
+    is_in_spare(@geometry, @spare, at, size) and @geometry.is_in_one_page(at, size)
   }
 
   claim before Bus.read { bus_has_worked() }
@@ -127,7 +131,7 @@ fn Journal.find_unfinished(self) -> List<Record> {
   claim if fails Fault(fault) { is_bus_fault(fault) or is_misread(fault) }
   claim if succeeds { no_step_has_failed() }
 
-  records = Record.decode(read_twice(@geometry, @record_sector, record_size))
+  records = Record.decode(read_twice(@geometry, @record_sector(), record_size))
     .filter(record => @can_change(record.sector))
   if records.is_empty() or read_twice(@geometry, @copy_sector(), 1)[0] == 0xff { return [] }
   records
@@ -137,7 +141,7 @@ fn Journal.find_unfinished(self) -> List<Record> {
 fn Journal.can_change(self, sector: Size) -> Bool {
   @geometry.holds(sector, @geometry.sector_size)
     and sector % @geometry.sector_size == 0
-    and sector != @record_sector
+    and sector != @record_sector()
     and sector != @copy_sector()
 }
 
@@ -187,7 +191,7 @@ fn Journal.read_new_bytes(self, records: [Record]) -> List<u8> {
   }
 
   claim before Bus.read(at, size) {
-    @is_in_spare(at, size)
+    is_in_spare(@geometry, @spare, at, size)
       or (records[0].sector <= at and at + size <= records[0].sector + @geometry.sector_size)
   }
 
@@ -223,8 +227,8 @@ fn Journal.read_new_bytes(self, records: [Record]) -> List<u8> {
   fail Fault.bad_copy(sector)
 }
 
-spec fn Journal.is_in_spare(self, address: Int, size: Int) -> Bool {
-  @record_sector <= address and address + size <= @record_sector + 2 * @geometry.sector_size
+spec fn is_in_spare(geometry: Geometry, spare: Size?, address: Int, size: Int) -> Bool {
+  spare is some(start) and start <= address and address + size <= start + 2 * geometry.sector_size
 }
 
 spec fn is_misread(fault: Fault) -> Bool {

@@ -22,7 +22,7 @@ pub fn Flash.update(edit self, address: Int, bytes: [u8]) fails Fault | Refusal 
   claim never uses Bus except [Flash.recover, Journal.update_sector]
   claim before Journal.update_sector(journal, at, piece) {
     Flash.recover returned _
-      and journal.record_sector == old @spare
+      and journal.spare == old @spare
       and has_updated(address, at)
       and (at == address or at % old @geometry.sector_size == 0)
       and at + piece.size <= address + bytes.size
@@ -91,7 +91,7 @@ pub fn Flash.recover(edit self) -> Size? fails Fault uses Bus {
     Journal.finish_change,
   ]
   claim before Journal.finish_change(journal, sector, image) {
-    journal.record_sector == old @spare
+    journal.spare == old @spare
       and last Journal.find_unfinished returned records
       and (every record in records { record.sector == sector })
       and is_described(image, records)
@@ -192,13 +192,13 @@ fn Journal.begin_change(self, sector: Size, image: [u8]) {
   require image.size == @geometry.sector_size
 
   // Only the spare is changed.
-  claim before Bus.program(at, piece) { @is_in_spare(at, piece.size) }
-  claim before Bus.erase(at) { at == @record_sector or at == @copy_sector() }
+  claim before Bus.program(at, piece) { is_in_spare(@geometry, @spare, at, piece.size) }
+  claim before Bus.erase(at) { at == @record_sector() or at == @copy_sector() }
 
   // The record is stored last, once all of the copy has been.
   claim before Journal.store_sector(_, at, bytes) {
     at == @copy_sector()
-      or (at == @record_sector
+      or (at == @record_sector()
         and bytes[..record_size]
           == Record { sector, checksum: crc.crc32(0, image), first_byte: image[0] }.encode()
         and last Journal.store_sector(_, earlier, saved) returned _
@@ -208,13 +208,13 @@ fn Journal.begin_change(self, sector: Size, image: [u8]) {
   }
 
   claim if succeeds {
-    last Journal.store_sector(_, at, _) returned _ and at == @record_sector
+    last Journal.store_sector(_, at, _) returned _ and at == @record_sector()
   }
 
   erased = List.filled(@geometry.sector_size, u8(0xff))
-  if read_twice(@geometry, @record_sector, record_size) != erased[..record_size] {
+  if read_twice(@geometry, @record_sector(), record_size) != erased[..record_size] {
     @store_sector(@copy_sector(), erased)
-    erase_sector(@geometry, @polling, @record_sector)
+    erase_sector(@geometry, @polling, @record_sector())
   }
 
   record = Record { sector, checksum: crc.crc32(0, image), first_byte: image[0] }
@@ -222,7 +222,7 @@ fn Journal.begin_change(self, sector: Size, image: [u8]) {
   marked_copy[0] = copy_marker
   padded_record[..record_size].copy_from(record.encode())
   @store_sector(@copy_sector(), marked_copy)
-  @store_sector(@record_sector, padded_record)
+  @store_sector(@record_sector(), padded_record)
 }
 
 fn Journal.finish_change(self, sector: Size, image: [u8]) {
@@ -232,11 +232,11 @@ fn Journal.finish_change(self, sector: Size, image: [u8]) {
   claim before Journal.store_sector(_, at, bytes) { at == sector and bytes == image }
   claim before Bus.program(at, piece) { sector <= at and at + piece.size <= sector + image.size }
   claim before Bus.erase(at) {
-    at == sector or (at == @record_sector and Journal.store_sector returned _)
+    at == sector or (at == @record_sector() and Journal.store_sector returned _)
   }
 
   claim if succeeds {
-    last erase_sector(_, _, at) returned _ and at == @record_sector
+    last erase_sector(_, _, at) returned _ and at == @record_sector()
   }
 
   // Each step begins with the chip idle, and the first one to fail is the last.
@@ -250,7 +250,7 @@ fn Journal.finish_change(self, sector: Size, image: [u8]) {
   claim if fails Fault.not_stored(wrong) { was_read_back_wrong(wrong) }
 
   @store_sector(sector, image)
-  erase_sector(@geometry, @polling, @record_sector)
+  erase_sector(@geometry, @polling, @record_sector())
 }
 
 // Makes a sector hold `image`. It's only erased if it has to be, and only the pages that are wrong
