@@ -116,7 +116,7 @@ fn check_erased(geometry: Geometry, sector: Size) {
 
   var done = 0
   while done < geometry.sector_size {
-    // The claims of `erase` about its reads rest on this.
+    // The claims of `erase_sector` and `erase_range` about their reads rest on this.
     invariant done == bytes_read() and done <= geometry.sector_size and has_read_only_erased()
 
     size = geometry.piece_size(sector + done, geometry.sector_size - done)

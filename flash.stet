@@ -54,7 +54,8 @@ pub type Refusal =
   | needs_recovery(Size)  // The address of the sector that an update left unfinished.
   | needs_erase(Size)     // The first address where a zero bit would have to become one.
 
-// Why a call stopped. Any part of a write or an erase may have been done, and it's safe to repeat.
+// Why a call stopped. Any part of a write, an erase, an update or a recovery may have been done,
+// and it's safe to repeat the call.
 pub type Fault =
   | bus_failed(Text)
   | bad_reply

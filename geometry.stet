@@ -1,4 +1,5 @@
-// A chip's layout, and the arithmetic that keeps a range inside the chip and a piece inside a page.
+// A chip's sizes, and the arithmetic on them: whether a range is on the chip or touches a sector,
+// where a piece has to end to stay in its page, and which sectors can be a spare.
 
 // All three sizes are in bytes. None has a default, since a page size that's larger than the chip's
 // would corrupt data.

@@ -158,7 +158,7 @@ fn check_programmable(geometry: Geometry, address: Size, bytes: [u8]) {
 
   var done = 0
   while done < bytes.size {
-    // The claims of `write` about its reads rest on this.
+    // The claims of `write_range` about its reads rest on this.
     invariant done == bytes_read() and done <= bytes.size
     invariant every Bus.read(at, size) returned reply {
       reply is :ok(stored)
