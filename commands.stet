@@ -49,9 +49,7 @@ fn send_write_enable() {
   match Bus.write_enable() {
     :done => {}
     :failed(reason) => fail Fault.bus_failed(reason)
-    :malformed => fail Fault.bad_reply
-    :timed_out => fail Fault.timed_out
-    :canceled => fail Fault.canceled
+    other => fail fault_for(other.name)
   }
 }
 
@@ -59,9 +57,7 @@ fn send_program(address: Size, bytes: [u8]) {
   match Bus.program(address, bytes) {
     :done => {}
     :failed(reason) => fail Fault.bus_failed(reason)
-    :malformed => fail Fault.bad_reply
-    :timed_out => fail Fault.timed_out
-    :canceled => fail Fault.canceled
+    other => fail fault_for(other.name)
   }
 }
 
@@ -69,9 +65,7 @@ fn send_erase(address: Size) {
   match Bus.erase(address) {
     :done => {}
     :failed(reason) => fail Fault.bus_failed(reason)
-    :malformed => fail Fault.bad_reply
-    :timed_out => fail Fault.timed_out
-    :canceled => fail Fault.canceled
+    other => fail fault_for(other.name)
   }
 }
 
@@ -79,9 +73,7 @@ fn read_status() -> Status {
   match Bus.status() {
     :ok(status) => status
     :failed(reason) => fail Fault.bus_failed(reason)
-    :malformed => fail Fault.bad_reply
-    :timed_out => fail Fault.timed_out
-    :canceled => fail Fault.canceled
+    other => fail fault_for(other.name)
   }
 }
 
@@ -91,18 +83,25 @@ fn read_piece(address: Size, size: Size) -> List<u8> {
   match Bus.read(address, size) {
     :ok(bytes) if bytes.size == size => bytes
     :failed(reason) => fail Fault.bus_failed(reason)
-    :ok(_) | :malformed => fail Fault.bad_reply
-    :timed_out => fail Fault.timed_out
-    :canceled => fail Fault.canceled
+    other => fail fault_for(other.name)
   }
 }
 
 fn pause(time: Duration) {
   match Bus.pause(time) {
     :done => {}
-    :malformed => fail Fault.bad_reply
-    :timed_out => fail Fault.timed_out
-    :canceled => fail Fault.canceled
+    other => fail fault_for(other.name)
+  }
+}
+
+// The fault for a reply that has neither an answer nor a reason. Each of the bus's operations has
+// its own type of reply, and all that they share is the names of their cases. The claims that each
+// fault has a cause would catch a name that was misspelled.
+fn fault_for(reply_name: Str) -> Fault {
+  match reply_name {
+    "timed_out" => :timed_out
+    "canceled" => :canceled
+    else => :bad_reply  // It's malformed, or has the wrong number of bytes.
   }
 }
 
