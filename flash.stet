@@ -15,7 +15,7 @@ part update, journal, reading, writing, erasing, commands, history
 
 import crc
 import ./geometry
-import ./record { Record, record_size }
+import ./record { Finding, Record, readings, record_size }
 
 // The rules about commands are claimed on these, so nothing else may reach the bus.
 claim never uses Bus except [Flash.read, Flash.write, Flash.erase, Flash.update, Flash.recover]

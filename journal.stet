@@ -27,18 +27,22 @@ fn Journal.read_as_recovered(self, address: Size, size: Size) -> List<u8> {
   }
 
   claim if succeeds and size > 0 { Journal.find_unfinished returned _ }
-  claim before Journal.read_new_bytes(journal, wanted) {
+  claim before settle_sector(wanted) {
+    last Journal.find_unfinished returned found
+      and found == wanted
+      and any record in readings(found) { @geometry.touches(address, size, record.sector) }
+  }
+
+  claim before Journal.read_new_bytes(journal, sector, wanted) {
     journal == self
-      and last Journal.find_unfinished returned records
-      and wanted == records
-      and any record in records { @geometry.touches(address, size, record.sector) }
+      and last Journal.find_unfinished returned found
+      and found == wanted
+      and is_unfinished(sector)
+      and @geometry.touches(address, size, sector)
   }
 
   claim if succeeds {
-    Journal.read_new_bytes called
-      or every Journal.find_unfinished returned found {
-        every record in found { not @geometry.touches(address, size, record.sector) }
-      }
+    Journal.read_new_bytes called or avoids_unfinished(@geometry, address, size)
   }
 
   // That sector's bytes are the checked ones, and all others are what the chip gave.
@@ -50,25 +54,29 @@ fn Journal.read_as_recovered(self, address: Size, size: Size) -> List<u8> {
       and if Journal.read_new_bytes never called {
         result == stored
       } else {
-        last Journal.read_new_bytes(_, unfinished) returned image
-          and is_described(image, unfinished)
+        last Journal.read_new_bytes(_, sector, found) returned image
+          and is_described(image, found)
           and every index in 0..size {
-            offset = address + index - unfinished[0].sector
+            offset = address + index - sector
             result[index]
               == if 0 <= offset < @geometry.sector_size { image[offset] } else { stored[index] }
           }
       }
   }
 
-  records: List<Record> = if size > 0 { @find_unfinished() } else { [] }
-  record = records.first_where(found => @geometry.touches(address, size, found.sector))
-    else return read_range(@geometry, address, size)
-  image = @read_new_bytes(records)
-  var bytes = read_range(@geometry, address, size)
-  start = max(address, record.sector)
-  end = min(address + size, record.sector + image.size)
-  bytes[start - address..end - address].copy_from(image[start - record.sector..end - record.sector])
-  bytes
+  if size > 0
+      and @find_unfinished() is some(found)
+      and found.sector_touching(@geometry, address, size) is not none {
+    sector = settle_sector(found)
+    image = @read_new_bytes(sector, found)
+    var bytes = read_range(@geometry, address, size)
+    start = max(address, sector)
+    end = min(address + size, sector + image.size)
+    bytes[start - address..end - address].copy_from(image[start - sector..end - sector])
+    return bytes
+  }
+
+  read_range(@geometry, address, size)
 }
 
 // Refuses a range that touches the unfinished sector.
@@ -81,16 +89,11 @@ fn Flash.check_finished(self, address: Size, size: Size) {
 
   claim if succeeds and size > 0 and @spare is not none { Journal.find_unfinished returned _ }
   claim before Journal.find_unfinished(journal) { journal.spare == @spare }
-  claim if succeeds {
-    every Journal.find_unfinished returned found {
-      every record in found { not @geometry.touches(address, size, record.sector) }
-    }
-  }
-
+  claim if succeeds { avoids_unfinished(@geometry, address, size) }
   claim if fails Refusal(refusal) {
     any Journal.find_unfinished returned found {
       refusal is :needs_recovery(sector)
-        and (any record in found { record.sector == sector })
+        and (any record in readings(found) { record.sector == sector })
         and @geometry.touches(address, size, sector)
     }
   }
@@ -102,18 +105,17 @@ fn Flash.check_finished(self, address: Size, size: Size) {
 
   journal = @journal() else return
   if size == 0 { return }
-  for record in journal.find_unfinished() {
-    if @geometry.touches(address, size, record.sector) {
-      fail Refusal.needs_recovery(record.sector)
-    }
+  found = journal.find_unfinished() else return
+  if found.sector_touching(@geometry, address, size) is some(sector) {
+    fail Refusal.needs_recovery(sector)
   }
 }
 
-// Returns the unfinished sector's record, if there is one, or both readings of a record that's in
-// doubt. The spare is read every time, since it may be another driver that left it so.
-fn Journal.find_unfinished(self) -> List<Record> {
+// Returns the unfinished sector's record, or none if no sector is unfinished. The spare is read
+// every time, since it may be another driver that left it so.
+fn Journal.find_unfinished(self) -> Finding? {
   claim if succeeds {
-    every record in result { @can_change(record.sector) }
+    every record in readings(result) { @can_change(record.sector) }
   }
 
   // It only reads the spare, and stops at its first fault.
@@ -131,10 +133,10 @@ fn Journal.find_unfinished(self) -> List<Record> {
   claim if fails Fault(fault) { is_bus_fault(fault) or is_misread(fault) }
   claim if succeeds { no_step_has_failed() }
 
-  records = Record.decode(read_twice(@geometry, @record_sector(), record_size))
-    .filter(record => @can_change(record.sector))
-  if records.is_empty() or read_twice(@geometry, @copy_sector(), 1)[0] == 0xff { return [] }
-  records
+  decoded = try Record.decode(read_twice(@geometry, @record_sector(), record_size))
+  found = try decoded.among(sector => @can_change(sector))
+  if read_twice(@geometry, @copy_sector(), 1)[0] == 0xff { return none }
+  found
 }
 
 // Whether a sector starts at the address, and is outside the spare.
@@ -145,18 +147,29 @@ fn Journal.can_change(self, sector: Size) -> Bool {
     and sector != @copy_sector()
 }
 
-// Returns the unfinished sector's new bytes. The checksum settles any doubt about the record,
-// except which sector it names. If the copy has gone bad, the checksum can't say where, so they're
-// lost unless the sector already holds them.
-fn Journal.read_new_bytes(self, records: [Record]) -> List<u8> {
-  require records.size > 0, @can_change(records[0].sector)
+// Returns the unfinished sector's address. It never guesses which of two is meant.
+fn settle_sector(found: Finding) -> Size {
+  claim (fails Fault.bad_record(_, _))
+    == any record in readings(found) { record.sector != readings(found)[0].sector }
+  claim if fails Fault(fault) { fault is :bad_record(_, _) }
+  claim if succeeds {
+    every record in readings(found) { record.sector == result }
+  }
+
+  match found {
+    :in_doubt(one, other) if one.sector != other.sector =>
+      fail Fault.bad_record(min(one.sector, other.sector), max(one.sector, other.sector))
+    :certain(record) | :in_doubt(record, _) => record.sector
+  }
+}
+
+// Returns the unfinished sector's new bytes. If the copy has gone bad, the checksum can't say
+// where, so they're lost unless the sector already holds them.
+fn Journal.read_new_bytes(self, sector: Size, found: Finding) -> List<u8> {
+  require @can_change(sector)
 
   claim if succeeds { result.size == @geometry.sector_size }
-  claim if succeeds { is_described(result, records) }
-
-  // It never guesses which sector is meant.
-  claim (fails Fault.bad_record(_, _))
-    == any record in records { record.sector != records[0].sector }
+  claim if succeeds { is_described(result, found) }
 
   // It gives what the copy holds if that fits, or else what the sector does, and finds fault only
   // if neither fits.
@@ -166,9 +179,9 @@ fn Journal.read_new_bytes(self, records: [Record]) -> List<u8> {
       and if read_twice never called {
         at == @copy_sector()
       } else {
-        at == records[0].sector
+        at == sector
           and last read_twice returned saved
-          and every record in records { not is_copy_for(saved, record) }
+          and every record in readings(found) { not is_copy_for(saved, record) }
       }
   }
 
@@ -179,51 +192,33 @@ fn Journal.read_new_bytes(self, records: [Record]) -> List<u8> {
 
   claim if fails Fault.bad_copy(named) {
     last read_twice(_, at, _) returned stored
-      and named == at == records[0].sector
-      and not is_described(stored, records)
+      and named == at == sector
+      and not is_described(stored, found)
   }
 
   // It only reads those two sectors, and stops at its first fault.
   claim before read_range(geometry, at, size) {
     geometry == @geometry
       and size == @geometry.sector_size
-      and (at == @copy_sector() or at == records[0].sector)
+      and (at == @copy_sector() or at == sector)
   }
 
   claim before Bus.read(at, size) {
     is_in_spare(@geometry, @spare, at, size)
-      or (records[0].sector <= at and at + size <= records[0].sector + @geometry.sector_size)
+      or (sector <= at and at + size <= sector + @geometry.sector_size)
   }
 
   claim before Bus.read { bus_has_worked() }
   claim bus_has_worked() or fails Fault(_)
   claim if succeeds { no_step_has_failed() }
   claim if fails Fault(fault) {
-    is_bus_fault(fault) or is_misread(fault) or fault is :bad_copy(_) | :bad_record(_, _)
-  }
-
-  sector = records[0].sector
-  if records.first_where(record => record.sector != sector) is some(other) {
-    fail Fault.bad_record(min(sector, other.sector), max(sector, other.sector))
+    is_bus_fault(fault) or is_misread(fault) or fault is :bad_copy(_)
   }
 
   var image = read_twice(@geometry, @copy_sector(), @geometry.sector_size)
-  spec as_read = image
-  for index, record in records {
-    // The claim on when the sector itself is read rests on these.
-    invariant image.size == as_read.size and image[1..] == as_read[1..]
-    invariant every earlier in records[..index] { not is_copy_for(as_read, earlier) }
-
-    image[0] = record.first_byte
-    prove image == [record.first_byte] + as_read[1..]
-    if crc.crc32(0, image) == record.checksum { return image }
-  }
-
+  if found.completes(edit image) { return image }
   stored = read_twice(@geometry, sector, @geometry.sector_size)
-  for record in records {
-    if stored[0] == record.first_byte and crc.crc32(0, stored) == record.checksum { return stored }
-  }
-
+  if found.describes(stored) { return stored }
   fail Fault.bad_copy(sector)
 }
 
@@ -237,23 +232,34 @@ spec fn is_misread(fault: Fault) -> Bool {
 
 spec fn is_bad_spare(fault: Fault) -> Bool {
   (fault is :bad_copy(at) and Journal.read_new_bytes failed Fault.bad_copy(at))
-    or (fault is :bad_record(one, other)
-      and Journal.read_new_bytes failed Fault.bad_record(one, other))
+    or (fault is :bad_record(one, other) and settle_sector failed Fault.bad_record(one, other))
+}
+
+// The spare names this sector, and no other.
+spec fn is_unfinished(sector: Size) -> Bool {
+  last Journal.find_unfinished returned some(found)
+    and every record in readings(found) { record.sector == sector }
 }
 
 spec fn is_in_unfinished_sector(geometry: Geometry, address: Int, size: Int) -> Bool {
-  last Journal.find_unfinished returned records
-    and records.size > 0
-    and records[0].sector <= address
-    and address + size <= records[0].sector + geometry.sector_size
+  last Journal.find_unfinished returned some(found) and every record in readings(found) {
+    record.sector <= address and address + size <= record.sector + geometry.sector_size
+  }
+}
+
+// The range touches no sector that the spare was found to name.
+spec fn avoids_unfinished(geometry: Geometry, address: Size, size: Size) -> Bool {
+  every Journal.find_unfinished returned found {
+    every record in readings(found) { not geometry.touches(address, size, record.sector) }
+  }
 }
 
 spec fn is_copy_for(saved: [u8], record: Record) -> Bool {
   saved.size > 0 and crc.crc32(0, [record.first_byte] + saved[1..]) == record.checksum
 }
 
-spec fn is_described(image: [u8], records: [Record]) -> Bool {
-  image.size > 0 and any record in records {
+spec fn is_described(image: [u8], found: Finding?) -> Bool {
+  image.size > 0 and any record in readings(found) {
     image[0] == record.first_byte and crc.crc32(0, image) == record.checksum
   }
 }

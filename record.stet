@@ -4,6 +4,9 @@
 // leaves ones where the record has zeros, and never the reverse, so the halves differ in each bit
 // that it left wrong. If they differ in just one, the body's parity says which half is right.
 
+import crc
+import ./geometry { Geometry }
+
 // `checksum` is the CRC-32 of the sector's new bytes, and `first_byte` is the first of them.
 pub data Record { sector: Size, checksum: u32, first_byte: u8 }
 
@@ -27,18 +30,86 @@ pub fn Record.encode(self) -> [u8; record_size] {
   bytes
 }
 
-// Returns each record that the bytes are, give or take one bit. There can only be two if an earlier
-// driver wrote it, and then a bit went wrong.
-pub fn Record.decode(bytes: [u8]) -> List<Record> {
+// Returns what the bytes are, give or take one bit, or none if they're no record.
+pub fn Record.decode(bytes: [u8]) -> Finding? {
   require bytes.size == record_size
 
   first = Body.load(bytes, 0)
   second = Body.load(bytes, body_size).flipped()
-  var records = List<Record>()
-  if first.distance(second) > 1 { return records }
-  if first.record() is some(record) { records.push(record) }
-  if second.record() is some(record) { records.push_unique(record) }
-  records
+  if first.distance(second) > 1 { return none }
+  Finding.of(first.record(), second.record())
+}
+
+fn Record.describes(self, image: [u8]) -> Bool {
+  require image.size > 0
+
+  image[0] == @first_byte and crc.crc32(0, image) == @checksum
+}
+
+fn Record.completes(self, edit image: [u8]) -> Bool {
+  require image.size > 0
+
+  image[0] = @first_byte
+  @describes(image)
+}
+
+// A record as it was found. It's only in doubt if an earlier driver wrote it, and then a bit went
+// wrong, since nothing then says which half is right. The methods below deal with that, so that
+// their callers needn't.
+pub type Finding = certain(Record) | in_doubt(Record, Record)
+
+fn Finding.of(first: Record?, second: Record?) -> Finding? {
+  one = first else return :certain(try second)
+  if second is some(other) and other != one { :in_doubt(one, other) } else { :certain(one) }
+}
+
+// Rules out any reading whose sector isn't a possible one.
+pub fn Finding.among(self, is_possible: pure fn(Size) -> Bool) -> Finding? {
+  match self {
+    :certain(record) => if is_possible(record.sector) { self } else { none }
+    :in_doubt(one, other) => Finding.of(
+      if is_possible(one.sector) { one } else { none },
+      if is_possible(other.sector) { other } else { none },
+    )
+  }
+}
+
+// Returns a sector that may be the unfinished one, and that the range touches.
+pub fn Finding.sector_touching(self, geometry: Geometry, address: Size, size: Size) -> Size? {
+  match self {
+    :certain(one) | :in_doubt(one, _) if geometry.touches(address, size, one.sector) => one.sector
+    :in_doubt(_, other) if geometry.touches(address, size, other.sector) => other.sector
+    else => none
+  }
+}
+
+// Whether `image` is the sector's new bytes. The checksum settles any doubt about those.
+pub fn Finding.describes(self, image: [u8]) -> Bool {
+  require image.size > 0
+
+  match self {
+    :certain(record) => record.describes(image)
+    :in_doubt(one, other) => one.describes(image) or other.describes(image)
+  }
+}
+
+// Puts the first byte back in a copy, and returns whether that makes it the sector's new bytes.
+pub fn Finding.completes(self, edit image: [u8]) -> Bool {
+  require image.size > 0
+
+  match self {
+    :certain(record) => record.completes(edit image)
+    :in_doubt(one, other) => one.completes(edit image) or other.completes(edit image)
+  }
+}
+
+// Each record that may be the one that was written.
+pub spec fn readings(found: Finding?) -> [Record] {
+  match found {
+    none => []
+    some(:certain(record)) => [record]
+    some(:in_doubt(one, other)) => [one, other]
+  }
 }
 
 // One half of a record, which may be damaged.
@@ -100,7 +171,7 @@ spec fn is_within_one_bit(bytes: [u8], record: Record) -> Bool {
 
 pub proof fn survives_one_wrong_bit(record: Record, bytes: [u8]) {
   require is_within_one_bit(bytes, record)
-  claim Record.decode(bytes) == [record]
+  claim Record.decode(bytes) == some(:certain(record))
 
   first = Body.load(bytes, 0)
   second = Body.load(bytes, body_size).flipped()
@@ -112,7 +183,7 @@ pub proof fn survives_one_wrong_bit(record: Record, bytes: [u8]) {
 }
 
 pub proof fn reads_back(record: Record) {
-  claim Record.decode(record.encode()) == [record]
+  claim Record.decode(record.encode()) == some(:certain(record))
 
   prove record.body().distance(record.body()) == 0
 }
@@ -122,7 +193,7 @@ pub proof fn reads_back(record: Record) {
 pub proof fn is_itself_or_no_record(record: Record, torn: [u8]) {
   require torn.size == record_size
   require every at in 0..record_size { (torn[at] & record.encode()[at]) == record.encode()[at] }
-  claim Record.decode(torn) == [record] or Record.decode(torn).is_empty()
+  claim Record.decode(torn) == some(:certain(record)) or Record.decode(torn) is none
 
   loading_keeps_ones(torn, record.encode(), 0)
   loading_keeps_ones(torn, record.encode(), body_size)

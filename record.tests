@@ -12,11 +12,11 @@ test "a record's layout stays the same" {
 
 test "an earlier driver's record is still read" {
   bytes = with_second_half(concat(["update/1", [0, 0, 0, 0, 0, 0, 16, 0, 1, 2, 3, 4, 7]]))
-  expect Record.decode(bytes) == [sample]
+  expect Record.decode(bytes) == some(:certain(sample))
 }
 
 test "a record reads back the same" (record: Record) {
-  expect Record.decode(record.encode()) == [record]
+  expect Record.decode(record.encode()) == some(:certain(record))
 }
 
 fn flipped(bytes: [u8], bit: Size) -> List<u8> {
@@ -27,15 +27,15 @@ fn flipped(bytes: [u8], bit: Size) -> List<u8> {
 
 test "a record with any one bit changed reads the same" (record: Record) {
   for bit in 0..8 * record_size {
-    expect Record.decode(flipped(record.encode(), bit)) == [record]
+    expect Record.decode(flipped(record.encode(), bit)) == some(:certain(record))
   }
 }
 
 test "a record with any two bits changed isn't taken for another" {
   for one in 0..8 * record_size {
     for other in 0..one {
-      records = Record.decode(flipped(flipped(sample.encode(), one), other))
-      expect records == [] or (other + 8 * 21 == one and records == [sample])
+      found = Record.decode(flipped(flipped(sample.encode(), one), other))
+      expect found is none or (other + 8 * 21 == one and found == some(:certain(sample)))
     }
   }
 }
@@ -48,12 +48,12 @@ test "ordinary old data isn't a record" {
     copy "old log;".repeat(6).bytes[..record_size],
     copy "update/1".repeat(6).bytes[..record_size],
   )
-  expect Record.decode(bytes) == []
+  expect Record.decode(bytes) is none
 }
 
 test "an address that no chip has isn't a record's" {
   var bytes = sample.encode()
   bytes[8] = 0xff
   bytes[21 + 8] = 0
-  expect Record.decode(bytes) == []
+  expect Record.decode(bytes) is none
 }

@@ -92,18 +92,16 @@ pub fn Flash.recover(edit self) -> Size? fails Fault uses Bus {
   ]
   claim before Journal.finish_change(journal, sector, image) {
     journal.spare == old @spare
-      and last Journal.find_unfinished returned records
-      and (every record in records { record.sector == sector })
-      and is_described(image, records)
+      and is_unfinished(sector)
+      and last Journal.find_unfinished returned found
+      and is_described(image, found)
   }
 
   claim if succeeds { is_ready_for_step() }
   claim if succeeds {
     match result {
       some(sector) => last Journal.finish_change(_, at, _) returned _ and at == sector
-      none => last Journal.find_unfinished returned records
-        and records.is_empty()
-        and Bus.write_enable never called
+      none => last Journal.find_unfinished returned none and Bus.write_enable never called
     }
   }
 
@@ -129,10 +127,10 @@ pub fn Flash.recover(edit self) -> Size? fails Fault uses Bus {
 
   journal = @journal() else panic("only a driver with a spare can recover")
   _ = wait_until_idle(@polling)
-  records = journal.find_unfinished()
-  record = try records.first()
-  journal.finish_change(record.sector, journal.read_new_bytes(records))
-  record.sector
+  found = try journal.find_unfinished()
+  sector = settle_sector(found)
+  journal.finish_change(sector, journal.read_new_bytes(sector, found))
+  sector
 }
 
 // Stores a piece that's all in one sector.
