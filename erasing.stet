@@ -43,14 +43,11 @@ fn erase_range(geometry: Geometry, polling: Polling, address: Size, size: Size) 
   }
 
   // It stops at its first fault, and reports that one.
-  claim before Bus.status {
-    bus_has_worked() and Bus.status.calls.size + 2 == status_reads_due()
-  }
-
+  claim before Bus.status { is_status_due(:helper) }
   claim before Bus.pause { bus_has_worked() and was_last_seen_busy() }
   claim before Bus.read { bus_has_worked() }
   claim bus_has_worked() or fails Fault(_)
-  claim if fails Fault(fault) { has_happened_after(1, fault) }
+  claim if fails Fault(fault) { has_cause(:helper, fault) }
 
   sector_size = geometry.sector_size
   var at = address
@@ -92,12 +89,9 @@ fn erase_sector(geometry: Geometry, polling: Polling, sector: Size) {
     bytes_read() == geometry.sector_size and has_read_only_erased()
   }
 
-  claim before Bus.status {
-    bus_has_worked() and Bus.status.calls.size + 2 == status_reads_due()
-  }
-
+  claim before Bus.status { is_status_due(:helper) }
   claim before Bus.pause { bus_has_worked() and was_last_seen_busy() }
-  claim if fails Fault(fault) { has_happened_after(1, fault) }
+  claim if fails Fault(fault) { has_cause(:helper, fault) }
   claim if fails Fault.not_stored(wrong) {
     last Bus.read(at, _) returned :ok(stored)
       and at <= wrong < at + stored.size

@@ -175,15 +175,12 @@ pub fn Flash.read(edit self, address: Int, size: Int) -> List<u8> fails Fault | 
   claim if fails Refusal(refusal) { refusal is :off_the_chip }
 
   // The call stops at its first fault, and reports that one.
-  claim before Bus.status { bus_has_worked() }
   claim before Bus.pause { bus_has_worked() }
   claim before Bus.read { bus_has_worked() }
-  claim before Bus.status { Bus.status.calls.size + 1 == status_reads_due() }
+  claim before Bus.status { is_status_due(:whole_call) }
   claim before Bus.pause { was_last_seen_busy() }
   claim bus_has_worked() or fails Fault(_)
-  claim if fails Fault(fault) {
-    has_happened(fault) or is_misread(fault) or is_bad_spare(fault)
-  }
+  claim if fails Fault(fault) { has_cause(:whole_call, fault) }
 
   // It stores nothing, so there's nothing to read back.
   claim never fails Fault.not_stored(_)
@@ -255,16 +252,16 @@ pub fn Flash.write(edit self, address: Int, bytes: [u8]) fails Fault | Refusal u
   claim if fails Refusal(_) { Bus.write_enable never called and Bus.program never called }
 
   // The call stops at its first fault, and reports that one.
-  claim before Bus.status { bus_has_worked() }
   claim before Bus.pause { bus_has_worked() }
   claim before Bus.read { bus_has_worked() }
   claim before Bus.write_enable { bus_has_worked() }
   claim before Bus.program { bus_has_worked() }
   claim before Bus.read { Bus.write_enable.calls.size == Bus.program.calls.size }
-  claim before Bus.status { Bus.status.calls.size + 1 == status_reads_due() }
+  claim before Bus.status { is_status_due(:whole_call) }
   claim before Bus.pause { was_last_seen_busy() }
   claim bus_has_worked() or fails Fault(_)
-  claim if fails Fault(fault) { has_happened(fault) or is_misread(fault) }
+  claim if fails Fault(fault) { has_cause(:whole_call, fault) }
+  claim never fails Fault.bad_copy(_) | Fault.bad_record(_, _)
 
   // It waits as the driver was told to, and leaves those settings and the geometry alone.
   claim never uses Bus.pause except [wait_until_idle]
@@ -338,16 +335,16 @@ pub fn Flash.erase(edit self, address: Int, size: Int) fails Fault | Refusal use
   claim if fails Refusal(_) { Bus.write_enable never called and Bus.erase never called }
 
   // The call stops at its first fault, and reports that one.
-  claim before Bus.status { bus_has_worked() }
   claim before Bus.pause { bus_has_worked() }
   claim before Bus.read { bus_has_worked() }
   claim before Bus.write_enable { bus_has_worked() }
   claim before Bus.erase { bus_has_worked() }
   claim before Bus.read { Bus.write_enable.calls.size == Bus.erase.calls.size }
-  claim before Bus.status { Bus.status.calls.size + 1 == status_reads_due() }
+  claim before Bus.status { is_status_due(:whole_call) }
   claim before Bus.pause { was_last_seen_busy() }
   claim bus_has_worked() or fails Fault(_)
-  claim if fails Fault(fault) { has_happened(fault) or is_misread(fault) }
+  claim if fails Fault(fault) { has_cause(:whole_call, fault) }
+  claim never fails Fault.bad_copy(_) | Fault.bad_record(_, _)
 
   // It waits as the driver was told to, and leaves those settings and the geometry alone.
   claim never uses Bus.pause except [wait_until_idle]

@@ -44,18 +44,34 @@ spec fn bus_has_worked() -> Bool {
 
 spec fn operation_count() -> Int { Bus.program.calls.size + Bus.erase.calls.size }
 
+// A claim only sees the commands that its own function sends. A helper is called on an idle chip,
+// so it doesn't see the status read that the whole call began with.
+spec type Scope = whole_call | helper
+
 // The status is read once as a call begins, and once after each write-enable, operation or pause.
 // So a latch that's wrong can't be asked about again.
-spec fn status_reads_due() -> Int {
-  1 + Bus.write_enable.calls.size + operation_count() + Bus.pause.calls.size
+spec fn status_reads_due(scope: Scope) -> Int {
+  (if scope is :whole_call { 1 } else { 0 })
+    + Bus.write_enable.calls.size
+    + operation_count()
+    + Bus.pause.calls.size
+}
+
+// The bus has worked, and just one status read is owed.
+spec fn is_status_due(scope: Scope) -> Bool {
+  bus_has_worked() and Bus.status.calls.size + 1 == status_reads_due(scope)
+}
+
+// The bus has worked, and nothing has happened since the last status read.
+spec fn has_fresh_status(scope: Scope) -> Bool {
+  bus_has_worked() and Bus.status.calls.size == status_reads_due(scope)
 }
 
 // Holds between the operations of a helper that's called on an idle chip. Nothing has gone wrong,
 // and the latest operation was seen to finish.
 spec fn has_settled() -> Bool {
-  bus_has_worked()
+  has_fresh_status(:helper)
     and Bus.write_enable.calls.size == operation_count()
-    and Bus.status.calls.size + 1 == status_reads_due()
     and (if operation_count() == 0 {
       Bus.status never called
     } else {
@@ -64,10 +80,7 @@ spec fn has_settled() -> Bool {
 }
 
 // Whether the bus or the chip has done what the fault says.
-spec fn has_happened(fault: Fault) -> Bool { has_happened_after(0, fault) }
-
-// The same, for a helper, whose claims don't see the status read that its caller began with.
-spec fn has_happened_after(earlier_status_reads: Int, fault: Fault) -> Bool {
+spec fn has_cause(scope: Scope, fault: Fault) -> Bool {
   match fault {
     :bus_failed(reason) => Bus.write_enable returned :failed(reason)
       or Bus.program returned :failed(reason)
@@ -93,26 +106,24 @@ spec fn has_happened_after(earlier_status_reads: Int, fault: Fault) -> Bool {
       or Bus.status returned :canceled
       or Bus.read returned :canceled
       or Bus.pause returned :canceled
-    :still_busy(_) => has_fresh_status(earlier_status_reads) and was_last_seen_busy()
-    :not_enabled => has_fresh_status(earlier_status_reads)
+    :still_busy(_) => has_fresh_status(scope) and was_last_seen_busy()
+    :not_enabled => has_fresh_status(scope)
       and was_last_seen_idle()
       and was_last_seen_disabled()
       and Bus.write_enable.calls.size == operation_count() + 1
-    :ignored => has_fresh_status(earlier_status_reads)
+    :ignored => has_fresh_status(scope)
       and was_last_seen_idle()
       and was_last_seen_enabled()
       and 0 < operation_count() == Bus.write_enable.calls.size
-    :not_stored(_) => has_fresh_status(earlier_status_reads) and operation_count() > 0
-    :misread(_) | :bad_copy(_) | :bad_record(_, _) => false  // See `is_misread` and `is_bad_spare`.
+    :not_stored(_) => has_fresh_status(scope) and operation_count() > 0
+
+    // Each of these comes from one function, whose own claims say when.
+    :misread(at) => read_twice failed Fault.misread(at)
+    :bad_copy(sector) => Journal.read_new_bytes failed Fault.bad_copy(sector)
+    :bad_record(one, other) => settle_sector failed Fault.bad_record(one, other)
   }
 }
 
-// The bus itself has done what the fault says, and not the chip.
 spec fn is_bus_fault(fault: Fault) -> Bool {
-  fault is :bus_failed(_) | :bad_reply | :timed_out | :canceled and has_happened(fault)
-}
-
-// The bus has worked, and nothing has happened since the last status read.
-spec fn has_fresh_status(earlier_status_reads: Int) -> Bool {
-  bus_has_worked() and earlier_status_reads + Bus.status.calls.size == status_reads_due()
+  fault is :bus_failed(_) | :bad_reply | :timed_out | :canceled
 }

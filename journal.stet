@@ -101,7 +101,9 @@ fn Flash.check_finished(self, address: Size, size: Size) {
   // It stops at its first fault.
   claim before Bus.read { bus_has_worked() }
   claim bus_has_worked() or fails Fault(_)
-  claim if fails Fault(fault) { is_bus_fault(fault) or is_misread(fault) }
+  claim if fails Fault(fault) {
+    has_cause(:helper, fault) and (is_bus_fault(fault) or fault is :misread(_))
+  }
 
   journal = @journal() else return
   if size == 0 { return }
@@ -130,7 +132,10 @@ fn Journal.find_unfinished(self) -> Finding? {
 
   claim before Bus.read { bus_has_worked() }
   claim bus_has_worked() or fails Fault(_)
-  claim if fails Fault(fault) { is_bus_fault(fault) or is_misread(fault) }
+  claim if fails Fault(fault) {
+    has_cause(:helper, fault) and (is_bus_fault(fault) or fault is :misread(_))
+  }
+
   claim if succeeds { no_step_has_failed() }
 
   decoded = try Record.decode(read_twice(@geometry, @record_sector(), record_size))
@@ -212,7 +217,8 @@ fn Journal.read_new_bytes(self, sector: Size, found: Finding) -> List<u8> {
   claim bus_has_worked() or fails Fault(_)
   claim if succeeds { no_step_has_failed() }
   claim if fails Fault(fault) {
-    is_bus_fault(fault) or is_misread(fault) or fault is :bad_copy(_)
+    fault is :bad_copy(_)
+      or (has_cause(:helper, fault) and (is_bus_fault(fault) or fault is :misread(_)))
   }
 
   var image = read_twice(@geometry, @copy_sector(), @geometry.sector_size)
@@ -224,15 +230,6 @@ fn Journal.read_new_bytes(self, sector: Size, found: Finding) -> List<u8> {
 
 spec fn is_in_spare(geometry: Geometry, spare: Size?, address: Int, size: Int) -> Bool {
   spare is some(start) and start <= address and address + size <= start + 2 * geometry.sector_size
-}
-
-spec fn is_misread(fault: Fault) -> Bool {
-  fault is :misread(at) and read_twice failed Fault.misread(at)
-}
-
-spec fn is_bad_spare(fault: Fault) -> Bool {
-  (fault is :bad_copy(at) and Journal.read_new_bytes failed Fault.bad_copy(at))
-    or (fault is :bad_record(one, other) and settle_sector failed Fault.bad_record(one, other))
 }
 
 // The spare names this sector, and no other.

@@ -22,7 +22,7 @@ fn read_range(geometry: Geometry, address: Size, size: Size) -> List<u8> {
   claim never uses Bus except [Bus.read]
   claim before Bus.read { bus_has_worked() }
   claim bus_has_worked() or fails Fault(_)
-  claim if fails Fault(fault) { is_bus_fault(fault) }
+  claim if fails Fault(fault) { is_bus_fault(fault) and has_cause(:helper, fault) }
 
   var bytes = List<u8>()
   while bytes.size < size {
@@ -59,7 +59,9 @@ fn read_twice(geometry: Geometry, address: Size, size: Size) -> List<u8> {
 
   claim before Bus.read { bus_has_worked() }
   claim bus_has_worked() or fails Fault(_)
-  claim if fails Fault(fault) { fault is :misread(_) or is_bus_fault(fault) }
+  claim if fails Fault(fault) {
+    fault is :misread(_) or (is_bus_fault(fault) and has_cause(:helper, fault))
+  }
 
   first = read_range(geometry, address, size)
   second = read_range(geometry, address, size)

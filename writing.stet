@@ -78,14 +78,11 @@ fn write_range(geometry: Geometry, polling: Polling, address: Size, bytes: [u8])
   }
 
   // It stops at its first fault, and reports that one.
-  claim before Bus.status {
-    bus_has_worked() and Bus.status.calls.size + 2 == status_reads_due()
-  }
-
+  claim before Bus.status { is_status_due(:helper) }
   claim before Bus.pause { bus_has_worked() and was_last_seen_busy() }
   claim before Bus.read { bus_has_worked() }
   claim bus_has_worked() or fails Fault(_)
-  claim if fails Fault(fault) { has_happened_after(1, fault) }
+  claim if fails Fault(fault) { has_cause(:helper, fault) }
 
   // The whole range is checked before any of it is programmed, so that a refusal changes nothing.
   check_programmable(geometry, address, bytes)
@@ -126,12 +123,9 @@ fn program_piece(geometry: Geometry, polling: Polling, address: Size, piece: [u8
     was_last_programmed(address, piece.size) and programs_were_read_back()
   }
 
-  claim before Bus.status {
-    bus_has_worked() and Bus.status.calls.size + 2 == status_reads_due()
-  }
-
+  claim before Bus.status { is_status_due(:helper) }
   claim before Bus.pause { bus_has_worked() and was_last_seen_busy() }
-  claim if fails Fault(fault) { has_happened_after(1, fault) }
+  claim if fails Fault(fault) { has_cause(:helper, fault) }
   claim if fails Fault.not_stored(wrong) {
     last Bus.read(at, _) returned :ok(stored)
       and at == address
