@@ -44,7 +44,7 @@ fn erase_range(geometry: Geometry, polling: Polling, address: Size, size: Size) 
 
   // It stops at its first fault, and reports that one.
   claim before Bus.status { is_status_due(:helper) }
-  claim before Bus.pause { bus_has_worked() and was_last_seen_busy() }
+  claim before Bus.pause { is_pause_due() }
   claim before Bus.read { bus_has_worked() }
   claim bus_has_worked() or fails Fault(_)
   claim if fails Fault(fault) { has_cause(:helper, fault) }
@@ -90,7 +90,7 @@ fn erase_sector(geometry: Geometry, polling: Polling, sector: Size) {
   }
 
   claim before Bus.status { is_status_due(:helper) }
-  claim before Bus.pause { bus_has_worked() and was_last_seen_busy() }
+  claim before Bus.pause { is_pause_due() }
   claim if fails Fault(fault) { has_cause(:helper, fault) }
   claim if fails Fault.not_stored(wrong) {
     last Bus.read(at, _) returned :ok(stored)

@@ -19,6 +19,7 @@ import ./record { Finding, Record, readings, record_size }
 
 // The rules about commands are claimed on these, so nothing else may reach the bus.
 claim never uses Bus except [Flash.read, Flash.write, Flash.erase, Flash.update, Flash.recover]
+claim never uses Bus.pause except [wait_until_idle]
 
 pub type Geometry = geometry.Geometry
 
@@ -110,6 +111,62 @@ pub unique type Flash {
   pub readonly spare: Size?,
   polling: Polling,
 } where if spare is some(address) { geometry.can_spare(address) }
+  // Every call waits as the driver was told to, and leaves its settings alone.
+  claim every pub method {
+    before wait_until_idle(polling) { polling == old @polling }
+  }
+  claim every pub method { identical(self, old self) }
+
+  // A read, a write or an erase stops at its first fault.
+  claim every pub method except [update, recover] {
+    before Bus.status { is_status_due(:whole_call) }
+  }
+  claim every pub method except [update, recover] {
+    before Bus.pause { is_pause_due() }
+  }
+  claim every pub method except [update, recover] {
+    before Bus.read { bus_has_worked() }
+  }
+  claim every pub method except [update, recover] {
+    before Bus.write_enable { bus_has_worked() }
+  }
+  claim every pub method except [update, recover] {
+    before Bus.program { bus_has_worked() }
+  }
+  claim every pub method except [update, recover] {
+    before Bus.erase { bus_has_worked() }
+  }
+
+  // It reports that fault, and no other.
+  claim every pub method except [update, recover] { bus_has_worked() or fails Fault(_) }
+  claim every pub method except [update, recover] {
+    if fails Fault(fault) { has_cause(:whole_call, fault) }
+  }
+
+  claim every pub method except [update, recover] {
+    if fails Fault.still_busy(limit) { wait_until_idle failed :still_busy(limit) }
+  }
+
+  // An update or a recovery works by steps, each of which begins and ends with the chip idle.
+  claim every pub method except [read, write, erase] {
+    before read_range(geometry, _, _) { geometry == old @geometry and is_ready_for_step() }
+  }
+
+  claim every pub method except [read, write, erase] {
+    before erase_sector(geometry, _, _) { geometry == old @geometry and is_ready_for_step() }
+  }
+
+  claim every pub method except [read, write, erase] {
+    before program_piece(geometry, _, at, piece) {
+      geometry == old @geometry and is_ready_for_step() and geometry.is_in_one_page(at, piece.size)
+    }
+  }
+
+  // The first step to fail is the last, and its fault is passed on.
+  claim every pub method except [read, write, erase] { no_step_has_failed() or fails Fault(_) }
+  claim every pub method except [read, write, erase] {
+    if fails Fault.not_stored(wrong) { was_read_back_wrong(wrong) }
+  }
 
 // Between status reads, the driver pauses for `poll_interval`, or for an eighth of what that wait
 // has paused so far if that's longer. It gives up on a busy chip once the pauses of one wait add up
@@ -174,22 +231,8 @@ pub fn Flash.read(edit self, address: Int, size: Int) -> List<u8> fails Fault | 
   claim if fails Refusal.off_the_chip { Bus.status never called and Bus.read never called }
   claim if fails Refusal(refusal) { refusal is :off_the_chip }
 
-  // The call stops at its first fault, and reports that one.
-  claim before Bus.pause { bus_has_worked() }
-  claim before Bus.read { bus_has_worked() }
-  claim before Bus.status { is_status_due(:whole_call) }
-  claim before Bus.pause { was_last_seen_busy() }
-  claim bus_has_worked() or fails Fault(_)
-  claim if fails Fault(fault) { has_cause(:whole_call, fault) }
-
   // It stores nothing, so there's nothing to read back.
   claim never fails Fault.not_stored(_)
-
-  // It waits as the driver was told to, and leaves those settings and the geometry alone.
-  claim never uses Bus.pause except [wait_until_idle]
-  claim before wait_until_idle(polling) { polling == old @polling }
-  claim if fails Fault.still_busy(limit) { wait_until_idle failed :still_busy(limit) }
-  claim identical(self, old self)
 
   if not @geometry.holds(address, size) { fail Refusal.off_the_chip }
   _ = wait_until_idle(@polling)
@@ -220,6 +263,7 @@ pub fn Flash.write(edit self, address: Int, bytes: [u8]) fails Fault | Refusal u
 
   // There's no other write-enable, so one that the chip missed isn't sent again.
   claim before Bus.write_enable { Bus.write_enable.calls.size == Bus.program.calls.size }
+  claim before Bus.read { Bus.write_enable.calls.size == Bus.program.calls.size }
   claim if succeeds { Bus.write_enable.calls.size == Bus.program.calls.size }
 
   // Once the range is known not to touch an unfinished sector, `write_range` does all the rest.
@@ -251,23 +295,8 @@ pub fn Flash.write(edit self, address: Int, bytes: [u8]) fails Fault | Refusal u
   claim never fails Refusal.not_whole_sectors
   claim if fails Refusal(_) { Bus.write_enable never called and Bus.program never called }
 
-  // The call stops at its first fault, and reports that one.
-  claim before Bus.pause { bus_has_worked() }
-  claim before Bus.read { bus_has_worked() }
-  claim before Bus.write_enable { bus_has_worked() }
-  claim before Bus.program { bus_has_worked() }
-  claim before Bus.read { Bus.write_enable.calls.size == Bus.program.calls.size }
-  claim before Bus.status { is_status_due(:whole_call) }
-  claim before Bus.pause { was_last_seen_busy() }
-  claim bus_has_worked() or fails Fault(_)
-  claim if fails Fault(fault) { has_cause(:whole_call, fault) }
+  // It never fetches the copy, or has to know which sector a record means.
   claim never fails Fault.bad_copy(_) | Fault.bad_record(_, _)
-
-  // It waits as the driver was told to, and leaves those settings and the geometry alone.
-  claim never uses Bus.pause except [wait_until_idle]
-  claim before wait_until_idle(polling) { polling == old @polling }
-  claim if fails Fault.still_busy(limit) { wait_until_idle failed :still_busy(limit) }
-  claim identical(self, old self)
 
   if not @geometry.holds(address, bytes.size) { fail Refusal.off_the_chip }
   if @touches_spare(address, bytes.size) { fail Refusal.in_spare }
@@ -300,6 +329,7 @@ pub fn Flash.erase(edit self, address: Int, size: Int) fails Fault | Refusal use
 
   // There's no other write-enable, so one that the chip missed isn't sent again.
   claim before Bus.write_enable { Bus.write_enable.calls.size == Bus.erase.calls.size }
+  claim before Bus.read { Bus.write_enable.calls.size == Bus.erase.calls.size }
   claim if succeeds { Bus.write_enable.calls.size == Bus.erase.calls.size }
 
   // Once the range is known not to touch an unfinished sector, `erase_range` does all the rest.
@@ -334,23 +364,8 @@ pub fn Flash.erase(edit self, address: Int, size: Int) fails Fault | Refusal use
   claim never fails Refusal.needs_erase(_)
   claim if fails Refusal(_) { Bus.write_enable never called and Bus.erase never called }
 
-  // The call stops at its first fault, and reports that one.
-  claim before Bus.pause { bus_has_worked() }
-  claim before Bus.read { bus_has_worked() }
-  claim before Bus.write_enable { bus_has_worked() }
-  claim before Bus.erase { bus_has_worked() }
-  claim before Bus.read { Bus.write_enable.calls.size == Bus.erase.calls.size }
-  claim before Bus.status { is_status_due(:whole_call) }
-  claim before Bus.pause { was_last_seen_busy() }
-  claim bus_has_worked() or fails Fault(_)
-  claim if fails Fault(fault) { has_cause(:whole_call, fault) }
+  // It never fetches the copy, or has to know which sector a record means.
   claim never fails Fault.bad_copy(_) | Fault.bad_record(_, _)
-
-  // It waits as the driver was told to, and leaves those settings and the geometry alone.
-  claim never uses Bus.pause except [wait_until_idle]
-  claim before wait_until_idle(polling) { polling == old @polling }
-  claim if fails Fault.still_busy(limit) { wait_until_idle failed :still_busy(limit) }
-  claim identical(self, old self)
 
   if not @geometry.holds(address, size) { fail Refusal.off_the_chip }
   sector_size = @geometry.sector_size

@@ -62,6 +62,8 @@ spec fn is_status_due(scope: Scope) -> Bool {
   bus_has_worked() and Bus.status.calls.size + 1 == status_reads_due(scope)
 }
 
+spec fn is_pause_due() -> Bool { bus_has_worked() and was_last_seen_busy() }
+
 // The bus has worked, and nothing has happened since the last status read.
 spec fn has_fresh_status(scope: Scope) -> Bool {
   bus_has_worked() and Bus.status.calls.size == status_reads_due(scope)

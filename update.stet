@@ -46,22 +46,8 @@ pub fn Flash.update(edit self, address: Int, bytes: [u8]) fails Fault | Refusal 
   // Apart from reading back, it acts only on bytes that two reads agree on.
   claim never uses read_range except [read_twice]
 
-  // It works only by these steps, each of which begins and ends with the chip idle. The first one
-  // to fail is the last.
+  // It works only by these steps, which the claims on `Flash` put in order.
   claim never uses Bus except [wait_until_idle, read_range, program_piece, erase_sector]
-  claim before read_range(geometry, _, _) { geometry == old @geometry and is_ready_for_step() }
-  claim before program_piece(geometry, _, at, piece) {
-    geometry.is_in_one_page(at, piece.size) and geometry == old @geometry and is_ready_for_step()
-  }
-
-  claim before erase_sector(geometry, _, _) { geometry == old @geometry and is_ready_for_step() }
-  claim no_step_has_failed() or fails Fault(_)
-  claim if fails Fault.not_stored(wrong) { was_read_back_wrong(wrong) }
-
-  // It waits as the driver was told to, and leaves its settings alone.
-  claim never uses Bus.pause except [wait_until_idle]
-  claim before wait_until_idle(polling) { polling == old @polling }
-  claim identical(self, old self)
 
   journal = @journal() else panic("only a driver with a spare can update")
   if not @geometry.holds(address, bytes.size) { fail Refusal.off_the_chip }
@@ -108,22 +94,8 @@ pub fn Flash.recover(edit self) -> Size? fails Fault uses Bus {
   // Apart from reading back, it acts only on bytes that two reads agree on.
   claim never uses read_range except [read_twice]
 
-  // It works only by these steps, each of which begins and ends with the chip idle. The first one
-  // to fail is the last.
+  // It works only by these steps, which the claims on `Flash` put in order.
   claim never uses Bus except [wait_until_idle, read_range, program_piece, erase_sector]
-  claim before read_range(geometry, _, _) { geometry == old @geometry and is_ready_for_step() }
-  claim before program_piece(geometry, _, at, piece) {
-    geometry.is_in_one_page(at, piece.size) and geometry == old @geometry and is_ready_for_step()
-  }
-
-  claim before erase_sector(geometry, _, _) { geometry == old @geometry and is_ready_for_step() }
-  claim no_step_has_failed() or fails Fault(_)
-  claim if fails Fault.not_stored(wrong) { was_read_back_wrong(wrong) }
-
-  // It waits as the driver was told to, and leaves its settings alone.
-  claim never uses Bus.pause except [wait_until_idle]
-  claim before wait_until_idle(polling) { polling == old @polling }
-  claim identical(self, old self)
 
   journal = @journal() else panic("only a driver with a spare can recover")
   _ = wait_until_idle(@polling)

@@ -79,7 +79,7 @@ fn write_range(geometry: Geometry, polling: Polling, address: Size, bytes: [u8])
 
   // It stops at its first fault, and reports that one.
   claim before Bus.status { is_status_due(:helper) }
-  claim before Bus.pause { bus_has_worked() and was_last_seen_busy() }
+  claim before Bus.pause { is_pause_due() }
   claim before Bus.read { bus_has_worked() }
   claim bus_has_worked() or fails Fault(_)
   claim if fails Fault(fault) { has_cause(:helper, fault) }
@@ -124,7 +124,7 @@ fn program_piece(geometry: Geometry, polling: Polling, address: Size, piece: [u8
   }
 
   claim before Bus.status { is_status_due(:helper) }
-  claim before Bus.pause { bus_has_worked() and was_last_seen_busy() }
+  claim before Bus.pause { is_pause_due() }
   claim if fails Fault(fault) { has_cause(:helper, fault) }
   claim if fails Fault.not_stored(wrong) {
     last Bus.read(at, _) returned :ok(stored)
