@@ -42,13 +42,6 @@ fn erase_range(geometry: Geometry, polling: Polling, address: Size, size: Size) 
       and every index in 0..wrong - at { stored[index] == 0xff }
   }
 
-  // It stops at its first fault, and reports that one.
-  claim before Bus.status { is_status_due(:helper) }
-  claim before Bus.pause { is_pause_due() }
-  claim before Bus.read { bus_has_worked() }
-  claim bus_has_worked() or fails Fault(_)
-  claim if fails Fault(fault) { has_cause(:helper, fault) }
-
   sector_size = geometry.sector_size
   var at = address
   while at < address + size {
@@ -89,6 +82,8 @@ fn erase_sector(geometry: Geometry, polling: Polling, sector: Size) {
     bytes_read() == geometry.sector_size and has_read_only_erased()
   }
 
+  // It stops at its first fault, and reports that one. The claims on `Flash` say so for an erase,
+  // and these say it for an update or a recovery too.
   claim before Bus.status { is_status_due(:helper) }
   claim before Bus.pause { is_pause_due() }
   claim if fails Fault(fault) { has_cause(:helper, fault) }

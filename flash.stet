@@ -149,17 +149,27 @@ pub unique type Flash {
 
   // An update or a recovery works by steps, each of which begins and ends with the chip idle.
   claim every pub method except [read, write, erase] {
-    before read_range(geometry, _, _) { geometry == old @geometry and is_ready_for_step() }
+    before read_range(geometry, _, _) {
+      geometry == old @geometry and is_ready_for_step(:whole_call)
+    }
   }
 
   claim every pub method except [read, write, erase] {
-    before erase_sector(geometry, _, _) { geometry == old @geometry and is_ready_for_step() }
+    before erase_sector(geometry, _, _) {
+      geometry == old @geometry and is_ready_for_step(:whole_call)
+    }
   }
 
   claim every pub method except [read, write, erase] {
     before program_piece(geometry, _, at, piece) {
-      geometry == old @geometry and is_ready_for_step() and geometry.is_in_one_page(at, piece.size)
+      geometry == old @geometry
+        and is_ready_for_step(:whole_call)
+        and geometry.is_in_one_page(at, piece.size)
     }
+  }
+
+  claim every pub method except [read, write, erase] {
+    if succeeds { is_ready_for_step(:whole_call) }
   }
 
   // The first step to fail is the last, and its fault is passed on.

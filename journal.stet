@@ -98,13 +98,6 @@ fn Flash.check_finished(self, address: Size, size: Size) {
     }
   }
 
-  // It stops at its first fault.
-  claim before Bus.read { bus_has_worked() }
-  claim bus_has_worked() or fails Fault(_)
-  claim if fails Fault(fault) {
-    has_cause(:helper, fault) and (is_bus_fault(fault) or fault is :misread(_))
-  }
-
   journal = @journal() else return
   if size == 0 { return }
   found = journal.find_unfinished() else return
@@ -120,7 +113,7 @@ fn Journal.find_unfinished(self) -> Finding? {
     every record in readings(result) { @can_change(record.sector) }
   }
 
-  // It only reads the spare, and stops at its first fault.
+  // It only reads the spare, and stops at its first fault, in an update or a recovery too.
   claim never uses Bus except [read_twice]
   claim before read_range(geometry, at, size) {
     geometry == @geometry and is_in_spare(@geometry, @spare, at, size)
@@ -140,6 +133,8 @@ fn Journal.find_unfinished(self) -> Finding? {
 
   decoded = try Record.decode(read_twice(@geometry, @record_sector(), record_size))
   found = try decoded.among(sector => @can_change(sector))
+
+  // A record only counts while the copy has its marker. update.stet says why.
   if read_twice(@geometry, @copy_sector(), 1)[0] == 0xff { return none }
   found
 }
@@ -201,7 +196,7 @@ fn Journal.read_new_bytes(self, sector: Size, found: Finding) -> List<u8> {
       and not is_described(stored, found)
   }
 
-  // It only reads those two sectors, and stops at its first fault.
+  // It only reads those two sectors, and stops at its first fault, in a recovery too.
   claim before read_range(geometry, at, size) {
     geometry == @geometry
       and size == @geometry.sector_size

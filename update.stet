@@ -56,7 +56,7 @@ pub fn Flash.update(edit self, address: Int, bytes: [u8]) fails Fault | Refusal 
 
   var done = 0
   while done < bytes.size {
-    invariant is_ready_for_step()
+    invariant is_ready_for_step(:whole_call)
 
     size = min(bytes.size - done, @geometry.sector_size - (address + done) % @geometry.sector_size)
     journal.update_sector(address + done, bytes[done..done + size])
@@ -83,7 +83,6 @@ pub fn Flash.recover(edit self) -> Size? fails Fault uses Bus {
       and is_described(image, found)
   }
 
-  claim if succeeds { is_ready_for_step() }
   claim if succeeds {
     match result {
       some(sector) => last Journal.finish_change(_, at, _) returned _ and at == sector
@@ -137,16 +136,6 @@ fn Journal.update_sector(self, address: Size, piece: [u8]) {
         and size == @geometry.sector_size
         and stored[start..start + piece.size] == piece)
   }
-
-  // Each step begins with the chip idle, and the first one to fail is the last.
-  claim before read_range(geometry, _, _) { geometry == @geometry and is_still_ready() }
-  claim before program_piece(geometry, _, at, bytes) {
-    geometry == @geometry and geometry.is_in_one_page(at, bytes.size) and is_still_ready()
-  }
-
-  claim before erase_sector(geometry, _, _) { geometry == @geometry and is_still_ready() }
-  claim if succeeds { is_still_ready() } else { fails Fault(_) }
-  claim if fails Fault.not_stored(wrong) { was_read_back_wrong(wrong) }
 
   offset = address % @geometry.sector_size
   sector = address - offset
@@ -209,16 +198,6 @@ fn Journal.finish_change(self, sector: Size, image: [u8]) {
     last erase_sector(_, _, at) returned _ and at == @record_sector()
   }
 
-  // Each step begins with the chip idle, and the first one to fail is the last.
-  claim before read_range(geometry, _, _) { geometry == @geometry and is_still_ready() }
-  claim before program_piece(geometry, _, at, bytes) {
-    geometry == @geometry and geometry.is_in_one_page(at, bytes.size) and is_still_ready()
-  }
-
-  claim before erase_sector(geometry, _, _) { geometry == @geometry and is_still_ready() }
-  claim if succeeds { is_ready_for_step() } else { fails Fault(_) }
-  claim if fails Fault.not_stored(wrong) { was_read_back_wrong(wrong) }
-
   @store_sector(sector, image)
   erase_sector(@geometry, @polling, @record_sector())
 }
@@ -261,14 +240,9 @@ fn Journal.store_sector(self, sector: Size, image: [u8]) {
       }
   }
 
-  // Each step begins with the chip idle, and the first one to fail is the last.
-  claim before read_range(geometry, _, _) { geometry == @geometry and is_still_ready() }
-  claim before program_piece(geometry, _, at, bytes) {
-    geometry == @geometry and geometry.is_in_one_page(at, bytes.size) and is_still_ready()
-  }
-
-  claim before erase_sector(geometry, _, _) { geometry == @geometry and is_still_ready() }
-  claim if succeeds { is_still_ready() } else { fails Fault(_) }
+  // The claims on `Flash` say this too, but their proofs need it here to get past the loop.
+  claim before erase_sector(geometry, _, _) { geometry == @geometry and is_ready_for_step(:helper) }
+  claim if succeeds { is_ready_for_step(:helper) }
   claim if fails Fault.not_stored(wrong) { was_read_back_wrong(wrong) }
 
   var stored = read_twice(@geometry, sector, image.size)
@@ -279,7 +253,7 @@ fn Journal.store_sector(self, sector: Size, image: [u8]) {
 
   var done = 0
   while done < image.size {
-    invariant is_still_ready()
+    invariant is_ready_for_step(:helper)
     invariant done <= image.size and every index in 0..done {
       was_programmed(sector + index) or image[index] == stored[index]
     }
@@ -318,9 +292,7 @@ spec fn no_step_has_failed() -> Bool {
     and erase_sector never failed
 }
 
-spec fn is_ready_for_step() -> Bool { no_step_has_failed() and was_last_seen_idle() }
-
-// The same, for a helper that's called on an idle chip, and may not read its status.
-spec fn is_still_ready() -> Bool {
-  no_step_has_failed() and (Bus.status never called or was_last_seen_idle())
+// A helper is called on an idle chip, so it needn't have read the status itself.
+spec fn is_ready_for_step(scope: Scope) -> Bool {
+  no_step_has_failed() and ((scope is :helper and Bus.status never called) or was_last_seen_idle())
 }

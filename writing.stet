@@ -77,13 +77,6 @@ fn write_range(geometry: Geometry, polling: Polling, address: Size, bytes: [u8])
     }
   }
 
-  // It stops at its first fault, and reports that one.
-  claim before Bus.status { is_status_due(:helper) }
-  claim before Bus.pause { is_pause_due() }
-  claim before Bus.read { bus_has_worked() }
-  claim bus_has_worked() or fails Fault(_)
-  claim if fails Fault(fault) { has_cause(:helper, fault) }
-
   // The whole range is checked before any of it is programmed, so that a refusal changes nothing.
   check_programmable(geometry, address, bytes)
 
@@ -123,6 +116,8 @@ fn program_piece(geometry: Geometry, polling: Polling, address: Size, piece: [u8
     was_last_programmed(address, piece.size) and programs_were_read_back()
   }
 
+  // It stops at its first fault, and reports that one. The claims on `Flash` say so for a write,
+  // and these say it for an update or a recovery too.
   claim before Bus.status { is_status_due(:helper) }
   claim before Bus.pause { is_pause_due() }
   claim if fails Fault(fault) { has_cause(:helper, fault) }
