@@ -17,7 +17,7 @@ from pathlib import Path
 
 package = Path.cwd()
 scratch = tempfile.TemporaryDirectory()
-project = Path(scratch.name) / "user"
+project = Path(scratch.name) / "hello"
 
 
 def run(*command, folder=project):
@@ -26,14 +26,29 @@ def run(*command, folder=project):
     return done.stdout.splitlines()
 
 
+def readme_blocks(language):
+    return re.findall(rf"```{language}\n(.*?)```", (package / "README.md").read_text(), re.S)
+
+
+def save(example):
+    """Saves one of the README's examples, each of which begins with its file's name."""
+    (project / re.match(r"// (\S+)\n", example)[1]).write_text(example)
+
+
 def setUpModule():
     unittest.addModuleCleanup(scratch.cleanup)
-    run("stet", "new", "user", "tool", "empty", folder=scratch.name)
-    run("stet", "add", package, "acme/flash")
 
-    # Each of the README's examples begins with its file's name.
-    for example in re.findall(r"```stet\n(.*?)```", (package / "README.md").read_text(), re.S):
-        (project / re.match(r"// (\S+)\n", example)[1]).write_text(example)
+    # The README's commands make a project beside the package, so they start in a copy of it.
+    copy = Path(scratch.name) / "flash"
+    shutil.copytree(package, copy, ignore=shutil.ignore_patterns(".*", "tmp", "out"))
+    make_project, run_tests = readme_blocks("sh")
+    first_write, *other_examples = readme_blocks("stet")
+    run("sh", "-ec", make_project, folder=copy)
+    save(first_write)
+    run("sh", "-ec", run_tests)
+
+    for example in other_examples:
+        save(example)
 
     run("stet", "needs", "--fix")
 
@@ -260,6 +275,11 @@ class ReadmeBus(unittest.TestCase):
                 next_line = lines[lines.index(kind) + 1]
                 self.assertEqual(next_line, "=> the flash bus failed: reply too long")
                 self.assertEqual(chip.kinds_from(kind), [kind])
+
+
+class Demo(unittest.TestCase):
+    def test_the_demo_runs_as_the_readme_says(self):
+        self.assertEqual(run("stet", "run", "demo/main.stet", folder=package)[-1], "log: new day;")
 
 
 class SimulatedBus(unittest.TestCase):
