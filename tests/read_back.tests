@@ -1,6 +1,7 @@
 // The chip resets or wears out, and its status shows nothing wrong.
 import flash { Bus, FakeChip, Fault, Flash, Geometry, Refusal, fake_geometry }
 import ./flaws { Flaws, StuckBit, fault_of, stick }
+import ./settings_chip { new_driver, store_settings }
 
 with flash
 
@@ -259,4 +260,16 @@ test "a worn sector blocks updates until it's given up on, by erasing the spare"
     chip.update(4096, "y")
     expect chip.read(4096, 1) == "y".bytes and chip.read(7, 1) == "5".bytes
   }
+}
+
+test "a stuck bit in an unused byte leaves its sector erased, and its bytes only in the copy" {
+  store_settings()
+  var chip = new_driver()
+  with Bus = Flaws { stuck_bits: [StuckBit { address: 3000, is_one: false }] } {
+    expect chip.update(7, "4") fails Fault.not_stored(3000)
+    expect chip.recover() fails Fault.not_stored(3000)
+  }
+
+  expect Bus.erase_counts[0] == 2 and Bus.memory[..3000].all(byte => byte == 0xff)
+  expect chip.read(1000, 10) == "serial=A17".bytes
 }

@@ -2,6 +2,7 @@
 import flash { Bus, Flash, Geometry, Refusal, fake_geometry }
 import sim
 import tasks
+import ./settings_chip { make_the_cut, new_driver }
 
 with flash
 
@@ -53,4 +54,16 @@ test "in_spare ranks after off_the_chip and not_whole_sectors, and before needs_
   expect chip.erase(61_440, 8192) fails Refusal.off_the_chip
   expect chip.erase(57_344, 1) fails Refusal.not_whole_sectors
   expect chip.write(57_343, [1, 1]) fails Refusal.in_spare
+}
+
+test "a dump of a spare passes for the real thing, unless it's erased before the spare is moved" {
+  make_the_cut()
+  var chip = new_driver(), moved = Flash.new(fake_geometry, spare: 16_384)
+  dump = chip.read(57_344, 8192)
+  chip.update(7, "9")
+  chip.write(16_384, dump)
+  expect moved.read(0, 8) == "volume=4".bytes
+
+  chip.erase(16_384, 8192)
+  expect moved.read(0, 8) == "volume=9".bytes and moved.recover() is none
 }

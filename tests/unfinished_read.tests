@@ -1,6 +1,6 @@
 // Reading a chip that a power cut left with an unfinished sector, without recovering it.
 import flash { Bus, Fault, Flash, Refusal, fake_geometry }
-import ./settings_chip { cut_the_change, make_the_cut, new_driver, settings, spare }
+import ./settings_chip { cut_the_change, make_the_cut, new_driver, settings, spare, store_settings }
 
 with flash
 
@@ -30,11 +30,17 @@ test "a read may cover the unfinished sector's neighbors too, and leaves it unfi
   expect dump[..spare] == Bus.memory[..spare]
 }
 
-type WriteProtected {}
+// The chip ignores a program or an erase at any address below this.
+type WriteProtected { below: Size }
 
 WriteProtected is Bus {
-  fn program(self, _address: Size, _bytes: [u8]) -> Bus.program { :done }
-  fn erase(self, _address: Size) -> Bus.erase { :done }
+  fn program(self, address: Size, bytes: [u8]) -> Bus.program {
+    if address < @below { :done } else { Bus.program(address, bytes) }
+  }
+
+  fn erase(self, address: Size) -> Bus.erase {
+    if address < @below { :done } else { Bus.erase(address) }
+  }
 
   forward write_enable, status, read, pause
 }
@@ -42,10 +48,24 @@ WriteProtected is Bus {
 test "a write-protected chip can't be recovered, but can be read" {
   cut_the_change(:erase(0), each(:nothing, :everything, :scatter(1)))
   var chip = new_driver()
-  with Bus = WriteProtected {} {
+  with Bus = WriteProtected { below: fake_geometry.size } {
     expect chip.recover() fails Fault.ignored
     expect chip.read(1000, 10) == "serial=A17".bytes
   }
+}
+
+test "an update of a protected sector reads as done, and blocks others until that's lifted" {
+  store_settings()
+  var chip = new_driver()
+  with Bus = WriteProtected { below: 4096 } {
+    expect chip.update(7, "4") fails Fault.ignored
+    expect chip.read(0, 8) == "volume=4".bytes
+    expect chip.update(4096, "LOG") fails Fault.ignored
+  }
+
+  expect Bus.memory[..spare] == settings("3")
+  expect chip.recover() == 0
+  expect Bus.memory[..spare] == settings("4")
 }
 
 test "a sector that's already right stays unfinished when it's read" {
