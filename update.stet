@@ -56,6 +56,8 @@ pub fn Flash.update(edit self, address: Int, bytes: [u8]) fails Fault | Refusal 
 
   var done = 0
   while done < bytes.size {
+    // The claims on where each piece starts, and on the steps, rest on these.
+    invariant done == 0 or done == bytes.size or (address + done) % @geometry.sector_size == 0
     invariant is_ready_for_step(:whole_call)
 
     size = min(bytes.size - done, @geometry.sector_size - (address + done) % @geometry.sector_size)
@@ -136,6 +138,15 @@ fn Journal.update_sector(self, address: Size, piece: [u8]) {
         and size == @geometry.sector_size
         and stored[start..start + piece.size] == piece)
   }
+
+  // The claims on `Flash` say this too, but their proofs need it here to get past `update`'s loop.
+  claim before read_range(geometry, _, _) { geometry == @geometry and is_ready_for_step(:helper) }
+  claim before erase_sector(geometry, _, _) { geometry == @geometry and is_ready_for_step(:helper) }
+  claim before program_piece(geometry, _, at, bytes) {
+    geometry == @geometry and is_ready_for_step(:helper) and geometry.is_in_one_page(at, bytes.size)
+  }
+
+  claim if succeeds { is_ready_for_step(:helper) }
 
   offset = address % @geometry.sector_size
   sector = address - offset
@@ -241,7 +252,12 @@ fn Journal.store_sector(self, sector: Size, image: [u8]) {
   }
 
   // The claims on `Flash` say this too, but their proofs need it here to get past the loop.
+  claim before read_range(geometry, _, _) { geometry == @geometry and is_ready_for_step(:helper) }
   claim before erase_sector(geometry, _, _) { geometry == @geometry and is_ready_for_step(:helper) }
+  claim before program_piece(geometry, _, at, bytes) {
+    geometry == @geometry and is_ready_for_step(:helper) and geometry.is_in_one_page(at, bytes.size)
+  }
+
   claim if succeeds { is_ready_for_step(:helper) }
   claim if fails Fault.not_stored(wrong) { was_read_back_wrong(wrong) }
 
