@@ -109,8 +109,14 @@ fn Flash.check_finished(self, address: Size, size: Size) {
 // Returns the unfinished sector's record, or none if no sector is unfinished. The spare is read
 // every time, since it may be another driver that left it so.
 fn Journal.find_unfinished(self) -> Finding? {
+  // The callers' guards rest on this. If it used `readings`, they'd need the full prover, and
+  // `stet add` would then prove all of the package's claims in each user's project.
   claim if succeeds {
-    every record in readings(result) { @can_change(record.sector) }
+    match result {
+      none => true
+      some(:certain(record)) => @can_change(record.sector)
+      some(:in_doubt(one, other)) => @can_change(one.sector) and @can_change(other.sector)
+    }
   }
 
   // It only reads the spare, and stops at its first fault, in an update or a recovery too.
